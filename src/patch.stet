@@ -1,0 +1,54 @@
+// One patch of cloth: the colors that it has received, and whose is the strongest.
+import ./friends { Friend }
+
+pub type Amount = Int where it >= 1
+
+// Color arrives as powder, or runs in with water from a neighboring patch.
+pub type Source = powder | water
+
+pub data Coat { giver: Friend, amount: Amount, source: Source }
+
+// The oldest coat comes first.
+pub type Patch { pub readonly coats: List<Coat> = [] }
+
+pub fn Patch.new() -> Patch { Patch {} }
+
+pub fn Patch.receive(edit self, coat: Coat) {
+  claim @coats == old @coats + [coat]
+
+  @coats.push(coat)
+}
+
+pub spec fn total(coats: [Coat], friend: Friend) -> Int {
+  coats.sum(coat => if coat.giver == friend { coat.amount } else { 0 })
+}
+
+// There's some of this friend's color, and more of it than of anyone else's.
+pub spec fn is_strongest(coats: [Coat], friend: Friend) -> Bool {
+  total(coats, friend) > 0 and every other: Friend {
+    other == friend or total(coats, other) < total(coats, friend)
+  }
+}
+
+pub fn Patch.strength(self, friend: Friend) -> Int {
+  claim result == total(@coats, friend) and result >= 0
+
+  var sum = 0
+  for coat in @coats {
+    if coat.giver == friend { sum += coat.amount }
+  }
+
+  sum
+}
+
+// Returns the friend whose color is the strongest here, or none if the patch is white or tied.
+pub fn Patch.keeper(self) -> Friend? {
+  claim every friend: Friend { (result == some(friend)) == is_strongest(@coats, friend) }
+
+  for friend in Friend.all {
+    strength = @strength(friend)
+    if Friend.all.all(other => other == friend or @strength(other) < strength) { return friend }
+  }
+
+  none
+}
