@@ -1,7 +1,7 @@
 // The whole shirt: a patch for each part, and the friends who can still be seen on it.
 import ./body { Part }
 import ./friends { Friend }
-import ./patch { Amount, Coat, Patch, is_strongest }
+import ./patch { Amount, Coat, Patch, is_strongest, powder_count, total }
 
 const part_count = Part.all.size
 
@@ -27,6 +27,67 @@ pub fn Shirt.dust(edit self, parts: [Part], giver: Friend, amount: Amount) {
       @patches[Int(part)].receive(Coat { giver, amount, source: :powder })
     }
   }
+}
+
+// Color crosses an edge, either way, if the patch on one side of it is wet.
+fn can_run(from: Part, to: Part, wet: [Part]) -> Bool {
+  from.touches(to) and (wet.has(from) or wet.has(to))
+}
+
+// Returns how much of a color runs into a part: half of what it lacks beside its richest neighbor.
+fn Shirt.inflow(self, part: Part, giver: Friend, wet: [Part]) -> Int {
+  claim result >= 0
+  claim result == 0 or any from: Part {
+    can_run(from, part, wet)
+      and total(@at(part).coats, giver) + result < total(@at(from).coats, giver)
+  }
+
+  sources = Part.all.filter(from => can_run(from, part, wet))
+  richest = sources.max_by(from => @at(from).strength(giver)) else return 0
+  max(@at(richest).strength(giver) - @at(part).strength(giver), 0) / 2
+}
+
+fn Shirt.soaked_patch(self, part: Part, wet: [Part]) -> Patch {
+  claim @at(part).coats.is_prefix_of(result.coats)
+  claim powder_count(result.coats) == powder_count(@at(part).coats)
+  claim every giver: Friend {
+    total(result.coats, giver) == total(@at(part).coats, giver) + @inflow(part, giver, wet)
+  }
+
+  var patch = copy @at(part)
+  for done, giver in Friend.all {
+    invariant every friend: Friend {
+      total(patch.coats, friend)
+        == total(@at(part).coats, friend)
+          + if Int(friend) < done { @inflow(part, friend, wet) } else { 0 }
+    }
+
+    amount = @inflow(part, giver, wet)
+    if amount > 0 { patch.receive(Coat { giver, amount, source: :water }) }
+  }
+
+  patch
+}
+
+// Every patch runs at the same moment, so one splash carries a color across one edge at most.
+pub fn Shirt.soak(edit self, wet: [Part]) {
+  claim every part: Part {
+    (old self).at(part).coats.is_prefix_of(@at(part).coats)
+      and powder_count(@at(part).coats) == powder_count((old self).at(part).coats)
+  }
+
+  // A color only grows where a neighbor across a wet edge had more of it, and stays below that.
+  claim every part: Part {
+    every giver: Friend {
+      total(@at(part).coats, giver) == total((old self).at(part).coats, giver) or any from: Part {
+        can_run(from, part, wet)
+          and total(@at(part).coats, giver) < total((old self).at(from).coats, giver)
+      }
+    }
+  }
+
+  dry = copy self
+  for part in Part.all { @patches[Int(part)] = dry.soaked_patch(part, wet) }
 }
 
 pub fn Shirt.parts_kept_by(self, friend: Friend) -> List<Part> {
