@@ -1,0 +1,23 @@
+import ./town { Town }
+import ./walk { Move, Walk }
+
+// Tests write a route with a character for each move.
+pub fn move_for(mark: u8) -> Move {
+  match mark {
+    '^' => :step(:north)
+    '>' => :step(:east)
+    'v' => :step(:south)
+    '<' => :step(:west)
+    'z' => :turn_left
+    'x' => :turn_right
+    'c' => :duck_or_stand
+    '.' => :wait
+    else => panic("that isn't a move")
+  }
+}
+
+pub fn walked(town: Town, route: Str) -> Walk {
+  var walk = Walk.new(town)
+  for mark in route.bytes { walk.play(move_for(mark)) }
+  walk
+}

@@ -1,0 +1,54 @@
+// The town that the game is played in.
+import ./body { Throw }
+import ./grid { Direction, Spot }
+import ./town { Load, Period, Thrower, Town }
+
+// # is a house, T a tree, = a cart, @ the start and + grandmother's door. Letters are friends, and
+// digits are children with water.
+const plan = [
+  "#######################################################################################",
+  "###.....A...##.........###############...D........###...E...############......4....T###",
+  "##..........##.........###############..........T.###.......####2######.............###",
+  "#................==......#########.................##.......####.######.............###",
+  "#..........................=....=......................=.....................=......###",
+  "#.@................==..............C.........===........................G.........H.+##",
+  "#.............................=..........................=...................=......###",
+  "#................==......#########.................##.......#######.###.............###",
+  "##..T.......##.........###############T...........###.......#######3###.............###",
+  "###.........##....B....###############........1...###...F...############T..........####",
+  "#######################################################################################",
+]
+
+fn marked(mark: u8) -> Spot {
+  for y, row in plan {
+    if row.find(mark) is some(x) { return Spot { x, y } }
+  }
+
+  panic("every mark is in the plan")
+}
+
+fn thrower(
+  mark: u8,
+  load: Load,
+  heading: Direction,
+  throw: Throw,
+  spread: Size,
+  period: Period,
+) -> Thrower {
+  Thrower { spot: marked(mark), load, heading, throw, spread, period }
+}
+
+pub const hometown = Town.new(plan, marked('@'), [
+  thrower('A', :powder(:asha), :south, :full, spread: 2, period: 7),
+  thrower('B', :powder(:bilal), :north, :full, spread: 3, period: 6),
+  thrower('C', :powder(:charu), :west, :high, spread: 1, period: 8),
+  thrower('D', :powder(:dev), :south, :low, spread: 2, period: 4),
+  thrower('E', :powder(:esha), :south, :full, spread: 2, period: 5),
+  thrower('F', :powder(:farid), :north, :high, spread: 3, period: 6),
+  thrower('G', :powder(:gauri), :east, :full, spread: 3, period: 8),
+  thrower('H', :powder(:hari), :west, :low, spread: 4, period: 7),
+  thrower('1', :water, :north, :low, spread: 1, period: 2),
+  thrower('2', :water, :south, :lobbed, spread: 0, period: 1),
+  thrower('3', :water, :north, :high, spread: 0, period: 1),
+  thrower('4', :water, :south, :full, spread: 1, period: 9),
+])

@@ -1,0 +1,54 @@
+// A town: its streets, and the people who stand in them throwing things.
+import ./body { Throw }
+import ./friends { Friend }
+import ./grid { Direction, Spot }
+
+pub table Tile | is_walkable: Bool | stops_clouds: Bool {
+  street       | true              | false
+  door         | true              | true
+  cart         | false             | false
+  tree         | false             | true
+  house        | false             | true
+}
+
+pub type Load = powder(Friend) | water
+
+pub type Period = Int where it >= 1
+
+pub data Thrower {
+  spot: Spot,
+  load: Load,
+  heading: Direction,
+  throw: Throw,
+  // How many squares a cloud grows to on each side of its middle.
+  spread: Size,
+  // The beats from one throw to the next.
+  period: Period,
+}
+
+pub data Town { rows: List<List<Tile>>, throwers: List<Thrower>, start: Spot }
+
+table tile_for(mark: u8) -> Tile {
+  '#'  => :house
+  'T'  => :tree
+  '='  => :cart
+  '+'  => :door
+  else => :street
+}
+
+pub fn Town.new(plan: [Str], start: Spot, take throwers: List<Thrower>) -> Town {
+  Town { rows: plan.map(row => row.bytes.map(mark => tile_for(mark))), throwers, start }
+}
+
+// Beyond the plan, it's all houses.
+pub fn Town.tile(self, spot: Spot) -> Tile {
+  row = @rows.get(spot.y) else return :house
+  row.get(spot.x) else :house
+}
+
+pub fn Town.is_free(self, spot: Spot) -> Bool {
+  claim result
+    == (@tile(spot) is :street | :door and every thrower in @throwers { thrower.spot != spot })
+
+  @tile(spot).is_walkable and not @throwers.any(thrower => thrower.spot == spot)
+}
