@@ -1,7 +1,10 @@
 // One walk across town, a beat at a time.
-import ./body { Pose }
+import ./body { Approach, Part, Pose, faces, is_sheltered }
+import ./clouds { Puff, puff_met }
 import ./grid { Direction, Spot }
-import ./town { Town }
+import ./patch { powder_count }
+import ./shirt { Shirt }
+import ./town { Thrower, Town }
 
 // Each of these takes one beat.
 pub type Move = step(Direction) | turn_left | turn_right | duck_or_stand | wait
@@ -11,6 +14,7 @@ pub type Walk {
   pub readonly spot: Spot,
   pub readonly pose: Pose = Pose { facing: :east },
   pub readonly beat: Int = 0,
+  pub readonly shirt: Shirt = Shirt.new(),
 }
   claim @town.is_free(@spot)
 
@@ -22,11 +26,50 @@ pub fn Walk.new(take town: Town) -> Walk {
 
 pub fn Walk.has_arrived(self) -> Bool { @town.tile(@spot) is :door }
 
+// The part faces this thrower's clouds and isn't sheltered from them, going by the town's plan.
+spec fn is_open_to(town: Town, thrower: Thrower, spot: Spot, pose: Pose, part: Part) -> Bool {
+  is_over_cart = town.tile(spot.toward(thrower.heading, -1)) is :cart
+  approach = Approach { heading: thrower.heading, throw: thrower.throw, is_over_cart }
+  faces(part, pose, approach) and not is_sheltered(part, pose, approach)
+}
+
+fn land(edit shirt: Shirt, puff: Puff, pose: Pose) {
+  claim every part: Part {
+    (old shirt).at(part).coats.is_prefix_of(shirt.at(part).coats)
+  }
+
+  claim every part: Part {
+    powder_count(shirt.at(part).coats)
+      == powder_count((old shirt).at(part).coats)
+        + if puff.load is :powder(_) and puff.approach.reaches(part, pose) { 1 } else { 0 }
+  }
+
+  parts = puff.approach.parts_reached(pose)
+  match puff.load {
+    :powder(giver) => shirt.dust(parts, giver, puff.strength)
+    :water => shirt.soak(parts)
+  }
+}
+
 pub fn Walk.play(edit self, move: Move) {
+  claim every part: Part {
+    (old @shirt).at(part).coats.is_prefix_of(@shirt.at(part).coats)
+  }
+
+  claim every part: Part {
+    powder_count(@shirt.at(part).coats) == powder_count((old @shirt).at(part).coats)
+      or any thrower in @town.throwers {
+        thrower.load is :powder(_)
+          and puff_met(@town, thrower, old @spot, @spot, @beat) is not none
+          and is_open_to(@town, thrower, @spot, @pose, part)
+      }
+  }
+
   claim if (old self).has_arrived() { identical(self, old self) }
   claim (@spot.x - old @spot.x).abs() + (@spot.y - old @spot.y).abs() <= 1
 
   if @has_arrived() { return }
+  from = @spot
   match move {
     :step(direction) => if @town.is_free(@spot.toward(direction)) {
       @spot = @spot.toward(direction)
@@ -38,4 +81,7 @@ pub fn Walk.play(edit self, move: Move) {
   }
 
   @beat += 1
+  for thrower in @town.throwers {
+    if puff_met(@town, thrower, from, @spot, @beat) is some(puff) { land(edit @shirt, puff, @pose) }
+  }
 }

@@ -1,6 +1,6 @@
 import ./helpers { walked }
 import ./hometown { hometown }
-import ./town { Thrower }
+import ./patch { Coat }
 
 // The player starts at @, and Asha throws south every ten beats.
 const yard = Town.new(
@@ -40,4 +40,51 @@ test "the walk ends at the door" {
   expect not walked(yard, ">>").has_arrived()
   walk = walked(yard, ">>v^^")
   expect walk.has_arrived() and walk.beat == 3
+}
+
+fn colored(route: Str) -> List<Part> {
+  walk = walked(yard, route)
+  Part.all.filter(part => not walk.shirt.at(part).coats.is_empty())
+}
+
+test "a cloud lands when it gets to you, on the side that you've turned to it" {
+  expect colored("..") == []
+  expect colored("...") == [:left_sleeve, :left_ribs, :left_hip]
+  expect colored("..x") == [:shoulders, :lower_back, :back_hem]
+  expect colored(".zc") == [:chest, :belly]
+}
+
+test "a cart shelters the square behind it, and not the ones beside it or before it" {
+  expect colored("<..") == [:left_sleeve]
+  expect colored("<c.") == []
+  expect colored(each("^.", "^^<........")) == [:left_sleeve, :left_ribs, :left_hip]
+}
+
+test "walking straight through a cloud catches it once" {
+  expect walked(yard, "..^^").shirt.at(:left_hip).coats
+    == [Coat { giver: :asha, amount: 8, source: :powder }]
+}
+
+test "you can step aside from a cloud, or in behind one" {
+  expect colored(each("<<....", "<<.>..")) == []
+}
+
+test "keeping pace with a cloud catches it on every beat" {
+  expect walked(yard, ".^vv").shirt.at(:left_hip).coats.map(coat => coat.amount) == [8, 7, 6]
+}
+
+test "water from the street runs the colors on the side that it hits" {
+  var town = copy yard
+  town.throwers.push(Thrower {
+    spot: Spot { x: 4, y: 3 },
+    load: :water,
+    heading: :west,
+    throw: :lobbed,
+    spread: 0,
+    period: 2,
+  })
+
+  expect walked(town, "....").shirt.at(:chest).coats
+    == [Coat { giver: :asha, amount: 3, source: :water }]
+  expect walked(town, "...c").shirt.at(:chest).coats == []
 }
