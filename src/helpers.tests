@@ -21,3 +21,11 @@ pub fn walked(town: Town, route: Str) -> Walk {
   for mark in route.bytes { walk.play(move_for(mark)) }
   walk
 }
+
+// A way through the hometown that arrives with everyone's color.
+pub const winning_route = ">>>>>>>>>>>>>>>^>>>>>>>>>v>>>>>>>x>^>>>>>>>>>>>>>>>>>>>>"
+  + "v>>>>>>>>>^z>>>>>>>>>>^>>xc>>>v>>>>>v>"
+
+// A way that never turns or ducks.
+pub const careless_route =
+  "^>>>>>>>>>>>>>>>>>>>>>>>v>>>>>>>>v>>>>>>>>>>>>>>>^>>>>>>>>>" + "^>>>>>>>>>>>>>>>^>>>>>>>v>>>>v>"

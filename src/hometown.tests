@@ -1,0 +1,13 @@
+import ./friends { Friend }
+import ./helpers { careless_route, walked, winning_route }
+
+test "it's possible to arrive wearing every friend's color" {
+  walk = walked(hometown, winning_route)
+  expect walk.has_arrived() and walk.beat == 94
+  expect walk.shirt.friends_worn() == Friend.all
+}
+
+test "hurrying straight there loses half of them" {
+  walk = walked(hometown, careless_route)
+  expect walk.has_arrived() and walk.shirt.friends_worn() == [:bilal, :charu, :esha, :hari]
+}
