@@ -51,3 +51,7 @@ pub fn puff_met(town: Town, thrower: Thrower, from: Spot, to: Spot, beat: Int) -
   if puff_at(town, thrower, to, beat) is some(puff) { return puff }
   if from == to.toward(thrower.heading) { puff_at(town, thrower, to, beat - 1) } else { none }
 }
+
+pub fn puffs_met(town: Town, from: Spot, to: Spot, beat: Int) -> List<Puff> {
+  town.throwers.filter_map(thrower => puff_met(town, thrower, from, to, beat))
+}

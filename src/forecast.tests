@@ -1,0 +1,37 @@
+import ./helpers { walked, winning_route }
+import ./hometown { hometown }
+import ./patch { Coat }
+import ./walk { Move }
+
+test "the start is safe" { expect next_clouds(Walk.new(hometown)) is none }
+
+// Holds still, and compares what happens with what was promised.
+fn check_forecast(before: Walk) {
+  var walk = copy before
+  for _ in 1..(next_clouds(before)?.beats else 30) { walk.play(:wait) }
+  expect walk.shirt == before.shirt
+
+  walk.play(:wait)
+  for part in Part.all {
+    promised = bound_for(before, part).filter_map(puff => {
+      :powder(giver) = puff.load else return none
+      some(Coat { giver, amount: puff.strength, source: :powder })
+    })
+
+    added = walk.shirt.at(part).coats[before.shirt.at(part).coats.size..]
+    expect added.filter(coat => coat.source is :powder) == promised
+  }
+}
+
+test "the forecast comes true all along the way, in every pose" {
+  route = winning_route[..each(0..=winning_route.size)]
+  for pose in ["", "x", "xx", "z", "c", "cx", "cxx", "cz"] {
+    check_forecast(walked(hometown, route + pose))
+  }
+}
+
+test "the forecast comes true after any detour" (progress: u8, detour: List<Move>) {
+  var walk = walked(hometown, winning_route[..progress % winning_route.size])
+  for move in detour { walk.play(move) }
+  check_forecast(walk)
+}
