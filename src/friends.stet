@@ -11,3 +11,5 @@ pub table Friend | title: Str | color: Str {
   gauri          | "Gauri"    | "red"
   hari           | "Hari"     | "teal"
 }
+
+pub fn Friend.initial(self) -> Str { @title[..1] }
