@@ -1,10 +1,13 @@
 // What the screen shows, and what each key does.
 import extra/term_ui as ui
-import extra/tui { Key }
+import extra/tui { Key, Run }
 import ./app { App }
-import ./palette { backdrop, gray, white }
+import ./body { Part }
+import ./friends { Friend }
+import ./palette { Rgb, backdrop, gray, white }
+import ./shirt_view { Cut }
 import ./street_view
-import ./walk { Move }
+import ./walk { Move, Walk }
 
 const min_columns = 80
 const min_rows = 24
@@ -40,6 +43,15 @@ fn street(edit app: App) {
     height: :fixed(app.walk.town.rows.size),
     (edit frame) => street_view.draw(edit frame, app.walk),
   )
+  ui.row(gap: 2, padding: (1, 0), () => {
+    (columns, rows) = Cut.small.size()
+    ui.canvas(width: :fixed(columns), height: :fixed(rows), (edit frame) => {
+      shirt_view.draw(edit frame, app.walk.shirt, :small, part => short_label(app.walk, part))
+    })
+
+    friend_list(app.walk)
+  })
+
   ui.spacer()
   pace = if app.is_step_by_step { "unpause" } else { "pause" }
   key_line("arrows step  z x turn  c duck  space wait  p {pace}  q quit")
@@ -53,5 +65,38 @@ fn street(edit app: App) {
   // The timer is named after the beat, so every move starts it again.
   if not app.is_step_by_step and ui.after("beat {app.walk.beat}", idle_beat) { app.play(:wait) }
 }
+
+// The keeper's initial and strength, as in A7.
+fn short_label(walk: Walk, part: Part) -> List<Run> {
+  patch = walk.shirt.at(part)
+  text = match patch.keeper() {
+    some(friend) => "{friend.initial()}{patch.strength(friend)}"
+    none => if patch.coats.is_empty() { "" } else { "mix" }
+  }
+
+  [Run { text, style: shirt_view.label_style(patch) }]
+}
+
+fn friend_list(walk: Walk) {
+  ui.column(
+    () => for friend in Friend.all {
+      kept = walk.shirt.parts_kept_by(friend).size
+      standing = if kept > 0 {
+        colored("✓ {kept.with_noun("patch", "patches")}", white)
+      } else if Part.all.any(part => walk.shirt.at(part).strength(friend) > 0) {
+        colored("✗ covered", white)
+      } else {
+        colored("  not yet", gray)
+      }
+
+      ui.styled_text(
+        [colored("██ {friend.title.pad_end(6)}", palette.of_friend(friend)), standing],
+        wraps: false,
+      )
+    }
+  )
+}
+
+fn colored(text: Str, color: Rgb) -> Run { Run { text, style: color.on(backdrop) } }
 
 fn key_line(keys: Str) { ui.label(keys, style: gray.on(backdrop), align: :center) }

@@ -62,3 +62,18 @@ test "nothing happens while the terminal is too small to show it" {
   _ = game.press("q")
   expect game.app.walk.beat == 0 and game.session.has_quit()
 }
+
+test "a color that's caught shows on the shirt and in the list of friends" {
+  var game = Game.new()
+  expect game.screen().count("not yet") == 8
+  screen = game.press(">>>>")
+  expect screen.contains("Asha  ✓ 3 patches") and screen.count("not yet") == 7
+
+  // The left side is in both the front view and the back view.
+  expect screen.count("A6") == 6
+}
+
+test "a friend whose patches are all taken is listed as covered" {
+  var game = Game.new()
+  expect game.press(">>>>>>>>>>>xx>>vvv>>>>......").contains("Asha  ✗ covered")
+}
