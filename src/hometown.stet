@@ -52,3 +52,18 @@ pub const hometown = Town.new(plan, marked('@'), [
   thrower('3', :water, :north, :high, spread: 0, period: 1),
   thrower('4', :water, :south, :full, spread: 1, period: 9),
 ])
+
+// The stretches of the walk from west to east, each with the column where it begins.
+pub table District | from_x: Int | title: Str       | tip: Str {
+  home             | 0           | "Your street"    | "Head east. Turn to choose the side that Asha colors."
+  bazaar           | 13          | "The bazaar"     | "Behind a cart, only your top patch is open."
+  lane             | 24          | "Sweets Lane"    | "Charu throws high. Duck behind a cart to stay clean."
+  well             | 36          | "Well Square"    | "Little Dev throws low. Water makes colors run!"
+  crossroads       | 51          | "The crossroads" | "Two friends at once, on opposite sides."
+  arch             | 61          | "The old arch"   | "Duck the first jet. Pick a side for the second."
+  courtyard        | 70          | "Grandmother's"  | "Two more friends, and then the golden door."
+}
+
+pub fn district_at(spot: Spot) -> District {
+  District.all.last_where(district => district.from_x <= spot.x) else panic("the town begins at 0")
+}

@@ -3,8 +3,11 @@ import extra/term_ui as ui
 import extra/tui { Key, Run }
 import ./app { App }
 import ./body { Part }
+import ./commentary
+import ./forecast
 import ./friends { Friend }
-import ./palette { Rgb, backdrop, gray, white }
+import ./hometown { district_at }
+import ./palette { Rgb, backdrop, gray, marigold, white }
 import ./shirt_view { Cut }
 import ./street_view
 import ./walk { Move, Walk }
@@ -39,10 +42,22 @@ pub fn show(edit app: App) {
 }
 
 fn street(edit app: App) {
+  district = district_at(app.walk.spot)
+  ui.row(padding: (1, 0), () => {
+    ui.styled_text(
+      [colored("{district.title}  ", marigold), colored(district.tip, white)],
+      wraps: false,
+    )
+    ui.spacer()
+    ui.label("beat {app.walk.beat}", style: gray.on(backdrop))
+  })
+
   ui.canvas(
     height: :fixed(app.walk.town.rows.size),
     (edit frame) => street_view.draw(edit frame, app.walk),
   )
+  ui.label(app.news, style: marigold.on(backdrop), align: :center)
+  ui.label(commentary.coming(app.walk), align: :center)
   ui.row(gap: 2, padding: (1, 0), () => {
     (columns, rows) = Cut.small.size()
     ui.canvas(width: :fixed(columns), height: :fixed(rows), (edit frame) => {
@@ -66,7 +81,7 @@ fn street(edit app: App) {
   if not app.is_step_by_step and ui.after("beat {app.walk.beat}", idle_beat) { app.play(:wait) }
 }
 
-// The keeper's initial and strength, as in A7.
+// The keeper's initial and strength, as in A7, and then what's about to land there, as in +5.
 fn short_label(walk: Walk, part: Part) -> List<Run> {
   patch = walk.shirt.at(part)
   text = match patch.keeper() {
@@ -74,7 +89,17 @@ fn short_label(walk: Walk, part: Part) -> List<Run> {
     none => if patch.coats.is_empty() { "" } else { "mix" }
   }
 
-  [Run { text, style: shirt_view.label_style(patch) }]
+  var runs: List<Run> = [Run { text, style: shirt_view.label_style(patch) }]
+  for puff in forecast.bound_for(walk, part) {
+    runs.push(
+      colored(
+        if puff.load is :water { "≈" } else { "+{puff.strength}" },
+        palette.of_load(puff.load),
+      )
+    )
+  }
+
+  runs
 }
 
 fn friend_list(walk: Walk) {

@@ -77,3 +77,10 @@ test "a friend whose patches are all taken is listed as covered" {
   var game = Game.new()
   expect game.press(">>>>>>>>>>>xx>>vvv>>>>......").contains("Asha  ✗ covered")
 }
+
+test "the screen says where you are, what happened and what's coming, and marks it on the shirt" {
+  var game = Game.new()
+  screen = game.press(">>>>zc")
+  expect screen.contains("Your street") and screen.contains("Holi hai! Asha's pink")
+  expect screen.contains("In 5 beats: Asha's pink") and screen.count("+6") == 2
+}
