@@ -1,10 +1,16 @@
 // The state of the interface, and what the player can do to it.
+import ./body { Part, Side }
 import ./commentary
+import ./grid { Direction }
 import ./hometown { hometown }
 import ./walk { Move, Walk }
 
+pub type Screen = street | flat_shirt
+
 pub data App {
   walk: Walk,
+  screen: Screen = :street,
+  selected: Part = :chest,
   // Whether the clouds hold still between moves, or drift on by themselves.
   is_step_by_step: Bool = false,
   news: Text = "",
@@ -16,4 +22,18 @@ pub fn App.play(edit self, move: Move) {
   before = copy @walk
   @walk.play(move)
   if commentary.news(before, @walk) is some(news) { @news = news }
+  if @walk.has_arrived() { @screen = :flat_shirt }
+}
+
+// Sideways, the selection goes around the shirt. To an onlooker's right is counterclockwise.
+pub fn App.select_toward(edit self, direction: Direction) {
+  side = Side.all[(Int(@selected.side) - direction.east_by).floor_mod(Side.all.size)]
+  height = @selected.height - direction.south_by
+  if Part.all.first_where(part => part.side == side and part.height == height) is some(next) {
+    @selected = next
+  }
+}
+
+pub fn App.start_over(edit self) {
+  self = App { walk: Walk.new(hometown), screen: :street, is_step_by_step: @is_step_by_step }
 }

@@ -1,6 +1,6 @@
 // The colors that the screen uses.
 import random
-import extra/tui { Color, Style }
+import extra/tui { Color, Run, Style }
 import ./friends { Friend }
 import ./town { Load }
 
@@ -30,6 +30,8 @@ pub const backdrop = Rgb(24, 20, 26)
 pub const white = Rgb(250, 247, 240)
 pub const gray = Rgb(165, 158, 160)
 pub const marigold = Rgb(255, 190, 70)
+
+pub fn colored(text: Str, color: Rgb) -> Run { Run { text, style: color.on(backdrop) } }
 
 pub table of_friend(friend: Friend) -> Rgb {
   :asha  => Rgb(255, 105, 190)

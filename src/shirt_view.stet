@@ -10,6 +10,7 @@ import ./shirt { Shirt }
 // A size of drawing: the columns across each piece of the shirt, and the rows down each patch.
 pub table Cut | sleeve: Size | flank: Size | middle: Size | patch_rows: Size {
   small       | 4            | 5           | 8            | 3
+  large       | 6            | 7           | 12           | 5
 }
 
 fn Cut.columns(self) -> Size { 2 * (@sleeve + @flank) + @middle }

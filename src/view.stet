@@ -4,10 +4,11 @@ import extra/tui { Key, Run }
 import ./app { App }
 import ./body { Part }
 import ./commentary
+import ./flat_view
 import ./forecast
 import ./friends { Friend }
 import ./hometown { district_at }
-import ./palette { Rgb, backdrop, gray, marigold, white }
+import ./palette { backdrop, colored, gray, marigold, white }
 import ./shirt_view { Cut }
 import ./street_view
 import ./walk { Move, Walk }
@@ -35,7 +36,10 @@ pub fn show(edit app: App) {
       return ui.text("Make the terminal at least {min_columns} by {min_rows} to play, or press q.")
     }
 
-    street(edit app)
+    match app.screen {
+      :street => street(edit app)
+      :flat_shirt => flat_shirt(edit app)
+    }
   }))
 
   if ui.is_pressed(:char('q')) { ui.quit() }
@@ -69,16 +73,33 @@ fn street(edit app: App) {
 
   ui.spacer()
   pace = if app.is_step_by_step { "unpause" } else { "pause" }
-  key_line("arrows step  z x turn  c duck  space wait  p {pace}  q quit")
+  key_line("arrows step  z x turn  c duck  space wait  p {pace}  tab shirt  q quit")
 
   for (key, move) in move_keys {
     if ui.is_pressed(key) { app.play(move) }
   }
 
+  if ui.is_pressed(:tab) { app.screen = :flat_shirt }
   if ui.is_pressed(:char('p')) { app.is_step_by_step = not app.is_step_by_step }
 
   // The timer is named after the beat, so every move starts it again.
   if not app.is_step_by_step and ui.after("beat {app.walk.beat}", idle_beat) { app.play(:wait) }
+}
+
+fn flat_shirt(edit app: App) {
+  flat_view.show(app.walk, app.selected)
+  ui.spacer()
+  can_go_on = not app.walk.has_arrived()
+  key_line(
+    "arrows pick a patch  {if can_go_on { "tab walk on  " } else { "" }}r start over  q quit"
+  )
+
+  for (key, move) in move_keys {
+    if move is :step(direction) and ui.is_pressed(key) { app.select_toward(direction) }
+  }
+
+  if can_go_on and ui.is_pressed(:tab) { app.screen = :street }
+  if ui.is_pressed(:char('r')) { app.start_over() }
 }
 
 // The keeper's initial and strength, as in A7, and then what's about to land there, as in +5.
@@ -121,7 +142,5 @@ fn friend_list(walk: Walk) {
     }
   )
 }
-
-fn colored(text: Str, color: Rgb) -> Run { Run { text, style: color.on(backdrop) } }
 
 fn key_line(keys: Str) { ui.label(keys, style: gray.on(backdrop), align: :center) }

@@ -1,5 +1,5 @@
 // A Session runs the view with no terminal.
-import ./helpers { walked }
+import ./helpers { careless_route, walked, winning_route }
 import ./hometown { hometown }
 
 type Game { app: App, session: ui.Session }
@@ -83,4 +83,46 @@ test "the screen says where you are, what happened and what's coming, and marks 
   screen = game.press(">>>>zc")
   expect screen.contains("Your street") and screen.contains("Holi hai! Asha's pink")
   expect screen.contains("In 5 beats: Asha's pink") and screen.count("+6") == 2
+}
+
+// The rows of the flat shirt itself, without the words above and below it.
+fn cloth_of(screen: Str) -> Text { screen.lines()[3..18].join("\n") }
+
+test "a perfect walk ends with everyone's name on the shirt" {
+  var game = Game.new()
+  screen = game.press(winning_route)
+  expect screen.contains("in 94 beats, and your shirt shows 8 of 8")
+    and screen.contains("never washing")
+  expect Friend.all.all(friend => cloth_of(screen).contains(friend.title))
+}
+
+test "only surviving patches are labeled, and Grandmother asks after the rest" {
+  var game = Game.new()
+  screen = game.press(careless_route)
+  expect screen.contains("4 of 8") and screen.contains("where are Asha, Dev, Farid and Gauri?")
+  expect Friend.all.filter(friend => cloth_of(screen).contains(friend.title))
+    == [:bilal, :charu, :esha, :hari]
+  expect cloth_of(screen).count("mixed") == 2
+}
+
+test "after arriving you can't walk on, but you can start over" {
+  var game = Game.new()
+  expect game.press(careless_route + "\t").contains("You reach Grandmother's")
+  expect game.press("r").count("not yet") == 8 and game.app.walk == Walk.new(hometown)
+}
+
+test "the town stops while you look over the shirt, and each patch lists its colors in order" {
+  var game = Game.new()
+  expect game.press(">>>>>>>>>>>xx>>v\t").contains("Your chest: still white")
+  game.idle(1m)
+  expect game.press("^>").contains("Your left sleeve: pink 6 → green 7")
+  expect game.press("vvv<<").contains("Your right hip")
+  expect game.press("\t").contains("beat 16")
+}
+
+test "a long list shows its latest colors, and counts the rest" {
+  var game = Game.new()
+  screen = game.press(">>>>" + ".".repeat(7 * 19) + "\t>")
+  expect screen.contains("4 earlier → pink 6") and screen.count("pink") == 16
+  expect screen.contains("q quit")
 }

@@ -1,0 +1,75 @@
+// The shirt laid flat, with each patch labeled with its giver, and one patch's colors in order.
+import extra/term_ui as ui
+import extra/tui { Run }
+import ./body { Part }
+import ./commentary { listed }
+import ./friends { Friend }
+import ./palette { backdrop, colored, gray, marigold, white }
+import ./patch { Patch }
+import ./shirt_view { Cut }
+import ./walk { Walk }
+
+// This many fit in the rows below the shirt.
+const coats_shown = 16
+
+pub fn show(walk: Walk, selected: Part) {
+  ui.label(headline(walk), style: marigold.on(backdrop, bold: true), align: :center)
+  ui.label(verdict(walk), align: :center)
+  ui.label("")
+  ui.canvas(height: :fixed(Cut.large.size().1), (edit frame) => {
+    shirt_view.draw(
+      edit frame,
+      walk.shirt,
+      :large,
+      part => label(walk.shirt.at(part), part == selected),
+    )
+  })
+
+  ui.label("")
+  ui.column(padding: (1, 0), () => ui.styled_text(history(selected, walk.shirt.at(selected))))
+}
+
+fn headline(walk: Walk) -> Text {
+  score = "{walk.shirt.friends_worn().size} of {Friend.all.size} friends"
+  if not walk.has_arrived() { return "So far, your shirt shows {score}." }
+  "You reach Grandmother's in {walk.beat} beats, and your shirt shows {score}."
+}
+
+fn verdict(walk: Walk) -> Text {
+  missing = Friend.all.filter(friend => not walk.shirt.wears(friend)).map(friend => friend.title)
+  match (walk.has_arrived(), missing.size) {
+    (false, 0) => "That's everyone. Now get it there!"
+    (false, _) => "Still to catch: {listed(missing)}."
+    (true, 0) => "\"Every one of them! We are never washing this shirt.\""
+    (true, 1) => "\"So nearly everyone! Have a gujiya, and save one for {missing[0]}.\""
+    (true, _) => "\"But where are {listed(missing)}?\""
+  }
+}
+
+fn label(patch: Patch, is_selected: Bool) -> List<Run> {
+  name = patch.keeper()?.title else if patch.coats.is_empty() { "" } else { "mixed" }
+  text = if is_selected { "[{name.pad_end(1)}]" } else { "{name}" }
+  [
+    if is_selected {
+      colored(text, white)
+    } else {
+      Run { text, style: shirt_view.label_style(patch) }
+    },
+  ]
+}
+
+fn history(part: Part, patch: Patch) -> List<Run> {
+  var runs: List<Run> = [colored("Your {part.title}: ", white)]
+  if patch.coats.is_empty() { runs.push(colored("still white", gray)) }
+  if patch.coats.size > coats_shown {
+    runs.push(colored("{patch.coats.size - coats_shown} earlier → ", gray))
+  }
+
+  for index, coat in patch.coats.last_items(coats_shown) {
+    if index > 0 { runs.push(colored(" → ", gray)) }
+    wave = if coat.source is :water { "≈" } else { "" }
+    runs.push(colored("{wave}{coat.giver.color} {coat.amount}", palette.of_friend(coat.giver)))
+  }
+
+  runs
+}
