@@ -5,11 +5,11 @@ import ./grid { Direction }
 import ./hometown { hometown }
 import ./walk { Move, Walk }
 
-pub type Screen = street | flat_shirt
+pub type Screen = welcome | street | flat_shirt
 
 pub data App {
   walk: Walk,
-  screen: Screen = :street,
+  screen: Screen = :welcome,
   selected: Part = :chest,
   // Whether the clouds hold still between moves, or drift on by themselves.
   is_step_by_step: Bool = false,

@@ -6,7 +6,8 @@ type Game { app: App, session: ui.Session }
 
 fn Game.new() -> Game {
   var game = Game { app: App.new(), session: ui.Session.new((80, 24)) }
-  _ = game.screen()
+  expect game.screen().contains("S H I R T")
+  _ = game.press("\r")
   game
 }
 
@@ -125,4 +126,20 @@ test "a long list shows its latest colors, and counts the rest" {
   screen = game.press(">>>>" + ".".repeat(7 * 19) + "\t>")
   expect screen.contains("4 earlier → pink 6") and screen.count("pink") == 16
   expect screen.contains("q quit")
+}
+
+test "a larger terminal shows the same game in its middle" {
+  var game = Game.new()
+  top_line = copy game.screen().lines()[0]
+  game.session.resize((100, 30))
+  expect game.screen().lines()[3].trim_end() == " ".repeat(10) + top_line.trim_end()
+}
+
+test "whatever is pressed, no line is cut short" (progress: u8, choices: List<u8>) {
+  var game = Game.new()
+  game.app.walk = walked(hometown, winning_route[..progress % winning_route.size])
+  keys = ["^", ">", "v", "<", "z", "x", "c", ".", "p", "\t"]
+  for choice in choices.first_items(30) {
+    expect not game.press(keys[choice % keys.size]).contains("…")
+  }
 }

@@ -1,11 +1,13 @@
 // Types into the built program, PROGRAM, on a terminal of its own, and checks what it draws.
-//
-// Keep this to starting, a key or two and quitting. Test whole screens with a ui.Session.
 import exec
 import net
 import settings
 import tasks
 import extra/tui
+
+// A walk that arrives with every color. ^, v and > stand for the arrow keys.
+const route = ">>>>>>>>>>>>>>>^>>>>>>>>>v>>>>>>>x>^>>>>>>>>>>>>>>>>>>>>"
+  + "v>>>>>>>>>^z>>>>>>>>>>^>>xc>>>v>>>>>v>"
 
 // Plays the program's output on `screen`, which is a terminal emulator, until that shows `text`.
 fn wait_for(terminal: net.Conn, edit screen: tui.Pane, text: Str) {
@@ -29,9 +31,11 @@ fn main() {
   :started(child) = exec.start(program, options) else panic("it didn't start")
   terminal = Exec.stream(child, :input) else panic("it has no terminal")
   var screen = tui.Pane.new(80, 24, 0)
+  wait_for(terminal, edit screen, "enter set out")
+  terminal.add("\rp".bytes)
   wait_for(terminal, edit screen, "@→")
-  terminal.add("x".bytes)
-  wait_for(terminal, edit screen, "@↓")
+  terminal.add(route.replace("^", "\x1b[A").replace("v", "\x1b[B").replace(">", "\x1b[C").bytes)
+  wait_for(terminal, edit screen, "8 of 8 friends")
   terminal.add("q".bytes)
 
   // Read to the end, since it can't end while the terminal's buffer is full.
