@@ -30,7 +30,8 @@ fn part_at(cut: Cut, face: Face, x: Int, y: Int) -> Part? {
   past_collar = inset - cut.sleeve - cut.flank
   neck_depth = if face is :front { cut.patch_rows - 1 } else { 2 }
   top = if past_collar > 0 { min(past_collar + 1, neck_depth) } else { -past_collar / 3 }
-  is_under_sleeve = inset < cut.sleeve and y >= 2 * cut.patch_rows + (cut.sleeve - inset) / 3
+  is_under_sleeve = inset < cut.sleeve
+    and y >= 2 * cut.patch_rows + if inset < cut.sleeve / 2 { 1 } else { 0 }
   if y < top or is_under_sleeve { return none }
 
   side = if past_collar >= 0 {
@@ -45,23 +46,25 @@ fn part_at(cut: Cut, face: Face, x: Int, y: Int) -> Part? {
   Part.all.first_where(part => part.side == side and part.height == height)
 }
 
-// Each speck of cloth takes one of the patch's colors, by chance. Squaring the strengths makes the
-// strongest stand out. The less color there is, the more white shows through.
+// Each speck of cloth takes one of the patch's colors, by chance, weighted so that the strongest
+// stands out. The less color there is, the more white shows through.
 fn speck(part: Part, strengths: [Int], x: Int, y: Int) -> Rgb {
   // White patches are shaded like a faint checkerboard, so that they can be told apart.
   shade = 14 * ((Int(part.side) + part.height) % 2)
   if strengths.sum() == 0 { return white.mix(gray, shade + grain(x, y, 6)) }
 
-  var pick = grain(x, y, strengths.sum(strength => strength * strength))
-  for index, strength in strengths {
-    pick -= strength * strength
+  weights =
+    strengths.map(strength => if strengths.max() == strength { 6 * strength } else { strength })
+  var pick = grain(x, y, weights.sum())
+  for index, weight in weights {
+    pick -= weight
     if pick < 0 {
       depth = min(40 + 6 * strengths.sum(), 100) - grain(y, x, 20)
       return white.mix(palette.of_friend(Friend.all[index]), depth)
     }
   }
 
-  panic("the pick is below the sum of the squares")
+  panic("the pick is below the sum of the weights")
 }
 
 fn draw_cloth(edit frame: Frame, left: Int, cut: Cut, face: Face, strengths: [List<Int>]) {

@@ -1,6 +1,6 @@
 // Draws the town from above, with two columns for each square.
 import extra/tui { Frame }
-import ./clouds { drift_to, puff_at }
+import ./clouds { Puff, drift_to, puff_at, puffs_met }
 import ./grid { Direction, Spot }
 import ./palette { Rgb, backdrop, grain, gray, marigold, white }
 import ./town { Thrower, Town }
@@ -9,7 +9,7 @@ import ./walk { Walk }
 data Square { glyphs: Text, ink: Rgb, paper: Rgb }
 
 const dust = Rgb(48, 40, 38)
-const roofs = [Rgb(128, 88, 72), Rgb(140, 112, 84), Rgb(122, 86, 92), Rgb(92, 100, 120)]
+const roofs = [Rgb(128, 88, 72), Rgb(140, 112, 84), Rgb(122, 86, 92), Rgb(112, 98, 74)]
 
 table arrow(direction: Direction) -> Str {
   :north => "↑"
@@ -40,7 +40,17 @@ fn person(thrower: Thrower) -> Square {
   }
 }
 
-// The street is stained wherever clouds pass, and more so just behind one. That shows where it's
+// Picks two of the glyphs, differently on each beat, so that a cloud seems to billow.
+fn billow(glyphs: [Str], spot: Spot, beat: Int) -> Text {
+  [0, 1].map(half => glyphs[grain(2 * spot.x + half, spot.y + 100 * beat, glyphs.size)]).join("")
+}
+
+fn texture(puff: Puff) -> [Str; 3] {
+  if puff.load is :water { return ["≈", "≈", "~"] }
+  if puff.strength > 4 { ["█", "▓", "▒"] } else { ["▓", "▒", "▒"] }
+}
+
+// The street is stained wherever clouds pass, and harmless wisps trail each. That shows where it's
 // safe to stand, and which way each cloud is going.
 fn stain(edit square: Square, walk: Walk, spot: Spot) {
   for thrower in walk.town.throwers {
@@ -48,7 +58,14 @@ fn stain(edit square: Square, walk: Walk, spot: Spot) {
     color = palette.of_load(thrower.load)
     square.paper = square.paper.mix(color, 8)
     square.ink = square.paper.mix(color, 45)
-    if puff_at(walk.town, thrower, spot, walk.beat - 1) is not none { square.glyphs = "░░" }
+  }
+
+  for (age, wisps) in [(2, [" ", "·", "˚", "∴"]), (1, ["░", "░", "▒", "∴"])] {
+    for puff in puffs_met(walk.town, spot, spot, walk.beat - age) {
+      if puff.load is :water { continue }
+      square.glyphs = billow(wisps, spot, walk.beat)
+      square.ink = square.paper.mix(palette.of_load(puff.load), 55)
+    }
   }
 }
 
@@ -71,13 +88,7 @@ fn square_at(walk: Walk, spot: Spot) -> Square {
     square.paper = square.paper.mix(color, 30)
     if is_street {
       square.ink = color
-      square.glyphs = if puff.load is :water {
-        "≈≈"
-      } else if puff.strength > 4 {
-        "▓▓"
-      } else {
-        "▒▒"
-      }
+      square.glyphs = billow(texture(puff), spot, walk.beat)
     }
   }
 
