@@ -14,3 +14,22 @@
 5. I never walk through a house, a cart or a person, and once I arrive my shirt stays as it is.
 6. If the game says where a cloud will land and I hold still, that's where it lands.
 7. It's possible to arrive wearing every friend's color.
+
+## Other rules
+- The shirt has four sides of three patches each. Left and right are the wearer's.
+- Every move takes one beat, even a step that's blocked. Unless the game is paused, a beat also
+  passes after 0.6 s with no move. There's no time limit, and you may walk back.
+- Time stops on the welcome screen, on the flat shirt and while the terminal is too small.
+- The town is the same every time. Everyone throws on a steady beat, and never runs out.
+- A cloud drifts a square each beat, starts at strength 9 and loses 1 for each square. Houses and
+  trees stop it. Carts and people don't, and the wisps behind it are only for show.
+- A cloud lands on the side that faces where it came from, however you stepped into it. Each patch
+  that it reaches gets its whole strength, on every beat that you're in it.
+- A throw is full, high, low or lobbed. Ducking hides the hem and lowers the other patches by one,
+  and you can walk while ducking.
+- A cart shelters only the square just downwind of it.
+- Water lands by the same rules as powder. Across each edge of a wet patch, both ways, each color
+  makes up half of its gap to the richest neighbor, rounded down. A patch's list marks these with ≈.
+- The second jet at the old arch can't be avoided.
+- When several clouds land on one beat, friends come in alphabetical order, and then water.
+- The flat shirt shows a patch's latest 16 colors, and counts the earlier ones.
