@@ -1,9 +1,25 @@
-import ./helpers { walked, winning_route }
+import ./helpers { route_to_first_jet, route_to_second_jet, walked, winning_route }
 import ./hometown { hometown }
 import ./patch { Coat }
+import ./shirt { Shirt }
 import ./walk { Move }
 
 test "the start is safe" { expect next_clouds(Walk.new(hometown)) is none }
+
+// The shirt that you'd get if each cloud, powder or water, landed just where it's marked.
+fn promised_shirt(walk: Walk) -> Shirt {
+  var shirt = copy walk.shirt
+  next = next_clouds(walk) else return shirt
+  for puff in next.puffs {
+    marked = Part.all.filter(part => bound_for(walk, part).has(puff))
+    match puff.load {
+      :powder(giver) => shirt.dust(marked, giver, puff.strength)
+      :water => shirt.soak(marked)
+    }
+  }
+
+  shirt
+}
 
 // Holds still, and compares what happens with what was promised.
 fn check_forecast(before: Walk) {
@@ -12,6 +28,7 @@ fn check_forecast(before: Walk) {
   expect walk.shirt == before.shirt
 
   walk.play(:wait)
+  expect walk.shirt == promised_shirt(before)
   for part in Part.all {
     promised = bound_for(before, part).filter_map(puff => {
       :powder(giver) = puff.load else return none
@@ -34,4 +51,16 @@ test "the forecast comes true after any detour" (progress: u8, detour: List<Move
   var walk = walked(hometown, winning_route[..progress % winning_route.size])
   for move in detour { walk.play(move) }
   check_forecast(walk)
+}
+
+fn marked_wet(route: Str) -> List<Part> {
+  walk = walked(hometown, route)
+  Part.all.filter(part => bound_for(walk, part).any(puff => puff.load is :water))
+}
+
+test "water is forecast only for the patches that it will hit" {
+  expect marked_wet(route_to_first_jet) == [:shoulders]
+  expect marked_wet(route_to_first_jet + "c") == []
+  expect marked_wet(route_to_second_jet) == [:chest, :belly]
+  expect marked_wet(route_to_second_jet + "zc") == [:right_sleeve]
 }

@@ -26,6 +26,10 @@ pub fn walked(town: Town, route: Str) -> Walk {
 pub const winning_route = ">>>>>>>>>>>>>>>^>>>>>>>>>v>>>>>>>x>^>>>>>>>>>>>>>>>>>>>>"
   + "v>>>>>>>>>^z>>>>>>>>>>^>>xc>>>v>>>>>v>"
 
+// These stop under the jets at the old arch, standing and facing south.
+pub const route_to_first_jet = winning_route[..66] + ">"
+pub const route_to_second_jet = route_to_first_jet + ">>>"
+
 // A way that never turns or ducks.
 pub const careless_route =
   "^>>>>>>>>>>>>>>>>>>>>>>>v>>>>>>>>v>>>>>>>>>>>>>>>^>>>>>>>>>" + "^>>>>>>>>>>>>>>>^>>>>>>>v>>>>v>"
