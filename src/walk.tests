@@ -1,6 +1,7 @@
 import ./helpers { walked }
 import ./hometown { hometown }
 import ./patch { Coat }
+import ./town { Load }
 
 // The player starts at @, and Asha throws south every ten beats.
 const yard = Town.new(
@@ -87,4 +88,33 @@ test "water from the street runs the colors on the side that it hits" {
   expect walked(town, "....").shirt.at(:chest).coats
     == [Coat { giver: :asha, amount: 3, source: :water }]
   expect walked(town, "...c").shirt.at(:chest).coats == []
+}
+
+// Everyone lobs from the east, each a square behind the last, so it all hits the chest on one beat.
+fn shirt_after_volley(loads: [Load]) -> Shirt {
+  throwers = List.filled_by(loads.size, place => Thrower {
+    spot: Spot { x: place + 1, y: 0 },
+    load: loads[place],
+    heading: :west,
+    throw: :lobbed,
+    spread: 0,
+    period: 1,
+  })
+
+  walked(Town.new(["@..."], Spot { x: 0, y: 0 }, throwers), ".").shirt
+}
+
+test "clouds that land on one beat are listed in the order of their throwers" {
+  expect shirt_after_volley([:powder(:asha), :powder(:dev), :powder(:hari)]).at(:chest).coats == [
+    Coat { giver: :asha, amount: 9, source: :powder },
+    Coat { giver: :dev, amount: 8, source: :powder },
+    Coat { giver: :hari, amount: 7, source: :powder },
+  ]
+}
+
+test "water spreads the powder that landed before it on the same beat" {
+  expect shirt_after_volley([:powder(:asha), :powder(:dev), :water]).at(:belly).coats == [
+    Coat { giver: :asha, amount: 4, source: :water },
+    Coat { giver: :dev, amount: 4, source: :water },
+  ]
 }
