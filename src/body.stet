@@ -23,7 +23,14 @@ pub table Part | side: Side | height: Height | title: Str {
 }
 
 // Two parts are neighbors if they share an edge: one is just above the other, or beside it.
+pub spec fn are_neighbors(a: Part, b: Part) -> Bool {
+  quarter_turns = (Int(a.side) - Int(b.side)).abs()
+  min(quarter_turns, 4 - quarter_turns) + (a.height - b.height).abs() == 1
+}
+
 pub fn Part.touches(self, other: Part) -> Bool {
+  claim result == are_neighbors(self, other)
+
   if @side == other.side { return (@height - other.height).abs() == 1 }
   @height == other.height and (@side is :front | :back) != (other.side is :front | :back)
 }
@@ -65,7 +72,21 @@ pub spec fn is_sheltered(part: Part, pose: Pose, approach: Approach) -> Bool {
     or (pose.is_ducking and part.height == 1)
 }
 
+// The part is open to the cloud, and at a height that the cloud fills. Ducking lowers it by one.
+pub spec fn is_hit(part: Part, pose: Pose, approach: Approach) -> Bool {
+  height = part.height - if pose.is_ducking { 1 } else { 0 }
+  is_level = match approach.throw {
+    :full => true
+    :high => height >= 2
+    :low => height <= 2
+    :lobbed => height == 3
+  }
+
+  faces(part, pose, approach) and not is_sheltered(part, pose, approach) and is_level
+}
+
 pub fn Approach.reaches(self, part: Part, pose: Pose) -> Bool {
+  claim result == is_hit(part, pose, self)
   claim if result {
     faces(part, pose, self) and not is_sheltered(part, pose, self)
   }
@@ -82,5 +103,7 @@ pub fn Approach.reaches(self, part: Part, pose: Pose) -> Bool {
 }
 
 pub fn Approach.parts_reached(self, pose: Pose) -> List<Part> {
+  claim every part: Part { result.has(part) == is_hit(part, pose, self) }
+
   Part.all.filter(part => @reaches(part, pose))
 }
