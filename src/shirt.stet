@@ -1,5 +1,5 @@
 // The whole shirt: a patch for each part, and the friends who can still be seen on it.
-import ./body { Part }
+import ./body { Part, are_neighbors }
 import ./friends { Friend }
 import ./patch { Amount, Coat, Patch, is_strongest, powder_count, total }
 
@@ -30,15 +30,45 @@ pub fn Shirt.dust(edit self, parts: [Part], giver: Friend, amount: Amount) {
 }
 
 // Color crosses an edge, either way, if the patch on one side of it is wet.
+spec fn is_wet_edge(from: Part, to: Part, wet: [Part]) -> Bool {
+  are_neighbors(from, to) and (wet.has(from) or wet.has(to))
+}
+
+// The amount is half of the widest gap in this color across a part's wet edges, rounded down, or 0
+// if no neighbor there has more.
+spec fn Shirt.is_half_of_gap(self, amount: Int, part: Part, giver: Friend, wet: [Part]) -> Bool {
+  here = total(@at(part).coats, giver)
+  is_enough = every from: Part {
+    if is_wet_edge(from, part, wet) { total(@at(from).coats, giver) - here <= 2 * amount + 1 }
+  }
+
+  has_source = any from: Part {
+    is_wet_edge(from, part, wet) and total(@at(from).coats, giver) - here >= 2 * amount
+  }
+
+  is_enough and (amount == 0 or (amount > 0 and has_source))
+}
+
+// These are a part's coats after a splash: those it had, and then what ran in.
+pub spec fn Shirt.soaks_to(self, coats: [Coat], part: Part, wet: [Part]) -> Bool {
+  dry = @at(part).coats
+  dry.is_prefix_of(coats) and powder_count(coats) == powder_count(dry) and every giver: Friend {
+    @is_half_of_gap(total(coats, giver) - total(dry, giver), part, giver, wet)
+  }
+}
+
 fn can_run(from: Part, to: Part, wet: [Part]) -> Bool {
+  claim result == is_wet_edge(from, to, wet)
+
   from.touches(to) and (wet.has(from) or wet.has(to))
 }
 
 // Returns how much of a color runs into a part: half of what it lacks beside its richest neighbor.
 fn Shirt.inflow(self, part: Part, giver: Friend, wet: [Part]) -> Int {
+  claim @is_half_of_gap(result, part, giver, wet)
   claim result >= 0
   claim result == 0 or any from: Part {
-    can_run(from, part, wet)
+    is_wet_edge(from, part, wet)
       and total(@at(part).coats, giver) + result < total(@at(from).coats, giver)
   }
 
@@ -48,6 +78,7 @@ fn Shirt.inflow(self, part: Part, giver: Friend, wet: [Part]) -> Int {
 }
 
 fn Shirt.soaked_patch(self, part: Part, wet: [Part]) -> Patch {
+  claim @soaks_to(result.coats, part, wet)
   claim @at(part).coats.is_prefix_of(result.coats)
   claim powder_count(result.coats) == powder_count(@at(part).coats)
   claim every giver: Friend {
@@ -71,6 +102,7 @@ fn Shirt.soaked_patch(self, part: Part, wet: [Part]) -> Patch {
 
 // Every patch runs at the same moment, so one splash carries a color across one edge at most.
 pub fn Shirt.soak(edit self, wet: [Part]) {
+  claim every part: Part { (old self).soaks_to(@at(part).coats, part, wet) }
   claim every part: Part {
     (old self).at(part).coats.is_prefix_of(@at(part).coats)
       and powder_count(@at(part).coats) == powder_count((old self).at(part).coats)
@@ -80,7 +112,7 @@ pub fn Shirt.soak(edit self, wet: [Part]) {
   claim every part: Part {
     every giver: Friend {
       total(@at(part).coats, giver) == total((old self).at(part).coats, giver) or any from: Part {
-        can_run(from, part, wet)
+        is_wet_edge(from, part, wet)
           and total(@at(part).coats, giver) < total((old self).at(from).coats, giver)
       }
     }
