@@ -41,7 +41,13 @@ pub fn Town.new(plan: [Str], start: Spot, take throwers: List<Thrower>) -> Town 
 }
 
 // Beyond the plan, it's all houses.
+pub spec fn Town.tile_at(self, x: Int, y: Int) -> Tile {
+  if 0 <= y < @rows.size and 0 <= x < @rows[y].size { @rows[y][x] } else { :house }
+}
+
 pub fn Town.tile(self, spot: Spot) -> Tile {
+  claim result == @tile_at(spot.x, spot.y)
+
   row = @rows.get(spot.y) else return :house
   row.get(spot.x) else :house
 }
