@@ -103,7 +103,7 @@ pub fn Approach.reaches(self, part: Part, pose: Pose) -> Bool {
 }
 
 pub fn Approach.parts_reached(self, pose: Pose) -> List<Part> {
-  claim every part: Part { result.has(part) == is_hit(part, pose, self) }
+  claim result == Part.all.filter(part => is_hit(part, pose, self))
 
   Part.all.filter(part => @reaches(part, pose))
 }

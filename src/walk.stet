@@ -1,8 +1,8 @@
 // One walk across town, a beat at a time.
-import ./body { Approach, Part, Pose, faces, is_sheltered }
-import ./clouds { Puff, puff_met }
+import ./body { Approach, Part, Pose, faces, is_hit, is_sheltered }
+import ./clouds { Puff, is_met, puffs_met }
 import ./grid { Direction, Spot }
-import ./patch { powder_count }
+import ./patch { Coat, powder_count }
 import ./shirt { Shirt }
 import ./town { Thrower, Town }
 
@@ -33,7 +33,31 @@ spec fn is_open_to(town: Town, thrower: Thrower, spot: Spot, pose: Pose, part: P
   faces(part, pose, approach) and not is_sheltered(part, pose, approach)
 }
 
+// Powder adds one coat, of its whole strength, to each part that it hits. Water soaks those parts.
+spec fn is_landing(puff: Puff, pose: Pose, before: Shirt, after: Shirt) -> Bool {
+  hit = Part.all.filter(part => is_hit(part, pose, puff.approach))
+  every part: Part {
+    match puff.load {
+      :powder(giver) => {
+        coat = Coat { giver, amount: puff.strength, source: :powder }
+        after.at(part).coats == before.at(part).coats + if hit.has(part) { [coat] } else { [] }
+      }
+      :water => before.soaks_to(after.at(part).coats, part, hit)
+    }
+  }
+}
+
+// Each of the puffs has landed, from first to last, and nothing else has touched the shirt.
+pub spec fn have_landed(puffs: [Puff], pose: Pose, before: Shirt, after: Shirt) -> Bool {
+  last = puffs.last() else return after == before
+  any between: Shirt {
+    have_landed(puffs[..puffs.size - 1], pose, before, between)
+      and is_landing(last, pose, between, after)
+  }
+}
+
 fn land(edit shirt: Shirt, puff: Puff, pose: Pose) {
+  claim is_landing(puff, pose, old shirt, shirt)
   claim every part: Part {
     (old shirt).at(part).coats.is_prefix_of(shirt.at(part).coats)
   }
@@ -52,6 +76,10 @@ fn land(edit shirt: Shirt, puff: Puff, pose: Pose) {
 }
 
 pub fn Walk.play(edit self, move: Move) {
+  claim if not (old self).has_arrived() {
+    have_landed(puffs_met(@town, old @spot, @spot, @beat), @pose, old @shirt, @shirt)
+  }
+
   claim every part: Part {
     (old @shirt).at(part).coats.is_prefix_of(@shirt.at(part).coats)
   }
@@ -60,7 +88,7 @@ pub fn Walk.play(edit self, move: Move) {
     powder_count(@shirt.at(part).coats) == powder_count((old @shirt).at(part).coats)
       or any thrower in @town.throwers {
         thrower.load is :powder(_)
-          and puff_met(@town, thrower, old @spot, @spot, @beat) is not none
+          and is_met(@town, thrower, old @spot, @spot, @beat)
           and is_open_to(@town, thrower, @spot, @pose, part)
       }
   }
@@ -81,7 +109,5 @@ pub fn Walk.play(edit self, move: Move) {
   }
 
   @beat += 1
-  for thrower in @town.throwers {
-    if puff_met(@town, thrower, from, @spot, @beat) is some(puff) { land(edit @shirt, puff, @pose) }
-  }
+  for puff in puffs_met(@town, from, @spot, @beat) { land(edit @shirt, puff, @pose) }
 }
