@@ -25,6 +25,8 @@ pub spec fn total(coats: [Coat], friend: Friend) -> Int {
 
 pub spec fn powder_count(coats: [Coat]) -> Int { coats.count(coat => coat.source is :powder) }
 
+pub spec fn water_count(coats: [Coat]) -> Int { coats.size - powder_count(coats) }
+
 // There's some of this friend's color, and more of it than of anyone else's.
 pub spec fn is_strongest(coats: [Coat], friend: Friend) -> Bool {
   total(coats, friend) > 0 and every other: Friend {

@@ -79,6 +79,7 @@ fn Shirt.inflow(self, part: Part, giver: Friend, wet: [Part]) -> Int {
 
 fn Shirt.soaked_patch(self, part: Part, wet: [Part]) -> Patch {
   claim @soaks_to(result.coats, part, wet)
+  claim result == @at(part) or any from: Part { is_wet_edge(from, part, wet) }
   claim @at(part).coats.is_prefix_of(result.coats)
   claim powder_count(result.coats) == powder_count(@at(part).coats)
   claim every giver: Friend {
@@ -106,6 +107,10 @@ pub fn Shirt.soak(edit self, wet: [Part]) {
   claim every part: Part {
     (old self).at(part).coats.is_prefix_of(@at(part).coats)
       and powder_count(@at(part).coats) == powder_count((old self).at(part).coats)
+  }
+
+  claim every part: Part {
+    @at(part) == (old self).at(part) or any from: Part { is_wet_edge(from, part, wet) }
   }
 
   // A color only grows where a neighbor across a wet edge had more of it, and stays below that.

@@ -1,8 +1,9 @@
 // One walk across town, a beat at a time.
-import ./body { Approach, Part, Pose, faces, is_hit, is_sheltered }
+import ./body { Approach, Part, Pose, are_neighbors, faces, is_hit, is_sheltered }
 import ./clouds { Puff, is_met, puffs_met }
+import ./friends { Friend }
 import ./grid { Direction, Spot }
-import ./patch { Coat, powder_count }
+import ./patch { Coat, powder_count, total, water_count }
 import ./shirt { Shirt }
 import ./town { Thrower, Town }
 
@@ -56,6 +57,20 @@ pub spec fn have_landed(puffs: [Puff], pose: Pose, before: Shirt, after: Shirt) 
   }
 }
 
+spec fn splashes_near(puff: Puff, pose: Pose, part: Part) -> Bool {
+  puff.load is :water and any wet: Part {
+    (wet == part or are_neighbors(wet, part)) and is_hit(wet, pose, puff.approach)
+  }
+}
+
+spec fn is_no_richer(friend: Friend, before: Shirt, after: Shirt) -> Bool {
+  every part: Part {
+    any richest: Part {
+      total(after.at(part).coats, friend) <= total(before.at(richest).coats, friend)
+    }
+  }
+}
+
 fn land(edit shirt: Shirt, puff: Puff, pose: Pose) {
   claim is_landing(puff, pose, old shirt, shirt)
   claim every part: Part {
@@ -68,11 +83,38 @@ fn land(edit shirt: Shirt, puff: Puff, pose: Pose) {
         + if puff.load is :powder(_) and puff.approach.reaches(part, pose) { 1 } else { 0 }
   }
 
+  claim every part: Part {
+    water_count(shirt.at(part).coats) == water_count((old shirt).at(part).coats)
+      or splashes_near(puff, pose, part)
+  }
+
+  claim every friend: Friend {
+    puff.load == :powder(friend) or is_no_richer(friend, old shirt, shirt)
+  }
+
   parts = puff.approach.parts_reached(pose)
   match puff.load {
     :powder(giver) => shirt.dust(parts, giver, puff.strength)
     :water => shirt.soak(parts)
   }
+}
+
+fn land_all(edit shirt: Shirt, puffs: [Puff], pose: Pose) {
+  claim have_landed(puffs, pose, old shirt, shirt)
+  claim every part: Part {
+    (old shirt).at(part).coats.is_prefix_of(shirt.at(part).coats)
+  }
+
+  claim every part: Part {
+    water_count(shirt.at(part).coats) == water_count((old shirt).at(part).coats)
+      or any puff in puffs { splashes_near(puff, pose, part) }
+  }
+
+  claim every friend: Friend {
+    is_no_richer(friend, old shirt, shirt) or any puff in puffs { puff.load == :powder(friend) }
+  }
+
+  for puff in puffs { land(edit shirt, puff, pose) }
 }
 
 pub fn Walk.play(edit self, move: Move) {
@@ -93,6 +135,26 @@ pub fn Walk.play(edit self, move: Move) {
       }
   }
 
+  // Color only runs into a part if you meet water that can get at it, or at one of its neighbors.
+  claim every part: Part {
+    water_count(@shirt.at(part).coats) == water_count((old @shirt).at(part).coats)
+      or any thrower in @town.throwers {
+        thrower.load is :water
+          and is_met(@town, thrower, old @spot, @spot, @beat)
+          and any wet: Part {
+            (wet == part or are_neighbors(wet, part))
+              and is_open_to(@town, thrower, @spot, @pose, wet)
+          }
+      }
+  }
+
+  // Unless you meet a friend's powder, no part gets more of their color than the richest one had.
+  claim every friend: Friend {
+    is_no_richer(friend, old @shirt, @shirt) or any thrower in @town.throwers {
+      thrower.load == :powder(friend) and is_met(@town, thrower, old @spot, @spot, @beat)
+    }
+  }
+
   claim if (old self).has_arrived() { identical(self, old self) }
   claim (@spot.x - old @spot.x).abs() + (@spot.y - old @spot.y).abs() <= 1
 
@@ -109,5 +171,5 @@ pub fn Walk.play(edit self, move: Move) {
   }
 
   @beat += 1
-  for puff in puffs_met(@town, from, @spot, @beat) { land(edit @shirt, puff, @pose) }
+  land_all(edit @shirt, puffs_met(@town, from, @spot, @beat), @pose)
 }
