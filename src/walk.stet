@@ -21,11 +21,37 @@ pub type Walk {
 
 pub fn Walk.new(take town: Town) -> Walk {
   require town.is_free(town.start)
+  claim result.town == old town and result.spot == old town.start
+  claim every part: Part { result.shirt.at(part).coats.is_empty() }
 
   Walk { spot: town.start, town }
 }
 
-pub fn Walk.has_arrived(self) -> Bool { @town.tile(@spot) is :door }
+pub fn Walk.has_arrived(self) -> Bool {
+  claim result == (@town.tile_at(@spot.x, @spot.y) is :door)
+
+  @town.tile(@spot) is :door
+}
+
+// A move does its one thing, and takes a beat even if it's a step that's blocked.
+spec fn is_move(move: Move, before: Walk, after: Walk) -> Bool {
+  spot = match move {
+    :step(direction) if before.town.is_free(before.spot.toward(direction)) =>
+      before.spot.toward(direction)
+    else => before.spot
+  }
+
+  quarter_turns = match move {
+    :turn_right => 1
+    :turn_left => 3
+    else => 0
+  }
+
+  after.spot == spot
+    and Int(after.pose.facing) == (Int(before.pose.facing) + quarter_turns) % 4
+    and (after.pose.is_ducking != before.pose.is_ducking) == (move is :duck_or_stand)
+    and after.beat == before.beat + 1
+}
 
 // The part faces this thrower's clouds and isn't sheltered from them, going by the town's plan.
 spec fn is_open_to(town: Town, thrower: Thrower, spot: Spot, pose: Pose, part: Part) -> Bool {
@@ -118,6 +144,8 @@ fn land_all(edit shirt: Shirt, puffs: [Puff], pose: Pose) {
 }
 
 pub fn Walk.play(edit self, move: Move) {
+  claim @town == old @town
+  claim if not (old self).has_arrived() { is_move(move, old self, self) }
   claim if not (old self).has_arrived() {
     have_landed(puffs_met(@town, old @spot, @spot, @beat), @pose, old @shirt, @shirt)
   }
