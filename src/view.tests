@@ -1,5 +1,5 @@
 // A Session runs the view with no terminal.
-import ./helpers { careless_route, walked, winning_route }
+import ./helpers { careless_route, route_to_second_jet, walked, winning_route }
 import ./hometown { hometown }
 
 type Game { app: App, session: ui.Session }
@@ -86,6 +86,45 @@ test "the screen says where you are, what happened and what's coming, and marks 
   expect screen.contains("In 5 beats: Asha's pink") and screen.count("+6") == 2
 }
 
+// Reads a row of the shirt's labels: the front view from left to right, and then the back view.
+fn labels_in(line: Str, cut: Cut) -> Text {
+  cloth = line.char_list().first_items(cut.size().0 + 1)
+  cloth
+    .map(glyph => if glyph is '▀' | '▄' { " " } else { "{glyph}" })
+    .join("")
+    .words()
+    .list()
+    .join(" ")
+}
+
+fn small_labels(screen: Str) -> List<Text> {
+  [15, 18, 21].map(row => labels_in(screen.lines()[row], :small))
+}
+
+test "each patch shows its own leader and total, and the powder or water that's coming to it" {
+  var game = Game.new()
+  expect small_labels(game.press(route_to_second_jet))
+    == ["B5 C7≈ C8 C8 E6 B5", "R B5 mix≈ C8 L L C8 D7 B5 R", "B5 F3 A6 A6 D7 B5"]
+
+  // Duck back under the first jet, to where Farid's high throw will catch just the chest.
+  expect small_labels(game.press("<c<<<<<<<<"))
+    == ["B5 C7+6 C8 C8 E6 B5", "R B5 mix C8 L L C8 D7 B5 R", "B5 F3 A6 A6 D7 B5"]
+}
+
+test "the flat shirt has each giver's name on their own patches, and marks the colors that ran" {
+  var game = Game.new()
+  screen = game.press(winning_route)
+  expect [5, 10, 15].map(row => labels_in(screen.lines()[row], :large)) == [
+    "Gauri [Charu] Hari Hari Esha Gauri",
+    "Gauri Farid Hari Hari Dev Gauri",
+    "Bilal Hari Asha Asha Dev Bilal",
+  ]
+  expect game.app.walk.shirt.parts_kept_by(:hari) == [:front_hem, :left_sleeve, :left_ribs]
+  expect screen.contains(
+    "Your chest: yellow 1 → yellow 5 → purple 6 → ≈pink 3 → ≈yellow 1 → ≈green 2"
+  )
+}
+
 // The rows of the flat shirt itself, without the words above and below it.
 fn cloth_of(screen: Str) -> Text { screen.lines()[3..18].join("\n") }
 
@@ -126,6 +165,10 @@ test "a long list shows its latest colors, and counts the rest" {
   screen = game.press(">>>>" + ".".repeat(7 * 19) + "\t>")
   expect screen.contains("4 earlier → pink 6") and screen.count("pink") == 16
   expect screen.contains("q quit")
+
+  // Bilal's green comes last, so it pushes another pink out of sight.
+  later = game.press("\t>>>>>>>xx>>\t")
+  expect later.contains("5 earlier → pink 6") and later.contains("pink 6 → green 6")
 }
 
 test "a larger terminal shows the same game in its middle" {
