@@ -54,6 +54,29 @@ test "paused, the clouds move only when you do" {
   expect game.app.walk.beat == 1
 }
 
+test "unpaused again, a beat passes after 0.6 s and no sooner" {
+  var game = Game.new()
+  _ = game.press("p>p")
+  game.idle(599ms)
+  expect game.app.walk.beat == 1
+  game.idle(1ms)
+  expect game.app.walk.beat == 2
+}
+
+test "starting over leaves a paused game paused" {
+  var game = Game.new()
+  _ = game.press("p>\tr")
+  game.idle(1m)
+  expect game.app.walk.beat == 0
+}
+
+test "time stops on the welcome screen" {
+  var game = Game { app: App.new(), session: ui.Session.new((80, 24)) }
+  _ = game.press(">")
+  game.idle(1m)
+  expect game.app.walk == Walk.new(hometown)
+}
+
 test "nothing happens while the terminal is too small to show it" {
   var game = Game.new()
   game.session.resize(each((79, 24), (80, 23)))
