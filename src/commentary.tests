@@ -21,6 +21,11 @@ test "the news tells of a friend gained, another coat and a friend lost" {
   expect last_news(">>>>>>>>>>>xx>>v") == "Oh no! There's no patch left for Asha."
 }
 
+test "the news goes by the pose that a move ends in, and tells of a cloud that you walk through" {
+  expect last_news(">>>>......x") == "Last: Asha's pink on your whole back."
+  expect last_news(">>>>......^") == "Last: Asha's pink on your whole left side."
+}
+
 test "of clouds that come together, those that land are named" {
   high = Approach { heading: :west, throw: :high }
   puffs = [
