@@ -132,6 +132,13 @@ fn land_all(edit shirt: Shirt, puffs: [Puff], pose: Pose) {
   }
 
   claim every part: Part {
+    powder_count(shirt.at(part).coats) == powder_count((old shirt).at(part).coats)
+      or any puff in puffs {
+        puff.load is :powder(_) and is_hit(part, pose, puff.approach)
+      }
+  }
+
+  claim every part: Part {
     water_count(shirt.at(part).coats) == water_count((old shirt).at(part).coats)
       or any puff in puffs { splashes_near(puff, pose, part) }
   }
