@@ -19,12 +19,14 @@
 - The shirt has four sides of three patches each. Left and right are the wearer's.
 - Every move takes one beat, even a step that's blocked. Unless the game is paused, a beat also
   passes after 0.6 s with no move. There's no time limit, and you may walk back.
+- Starting over leaves a paused game paused.
 - Time stops on the welcome screen, on the flat shirt and while the terminal is too small.
 - The town is the same every time. Everyone throws on a steady beat, and never runs out.
-- A cloud drifts a square each beat, starts at strength 9 and loses 1 for each square. Houses and
-  trees stop it. Carts and people don't, and the wisps behind it are only for show.
+- A cloud drifts a square each beat, starts at strength 9 and loses 1 for each square. Houses,
+  trees and the door stop it. Carts and people don't, and the wisps behind it are only for show.
 - A cloud lands on the side that faces where it came from, however you stepped into it. Each patch
   that it reaches gets its whole strength, on every beat that you're in it.
+- Walking straight at a cloud catches it. You can't swap places with it.
 - A throw is full, high, low or lobbed. Ducking hides the hem and lowers the other patches by one,
   and you can walk while ducking.
 - A cart shelters only the square just downwind of it.
@@ -32,4 +34,5 @@
   makes up half of its gap to the richest neighbor, rounded down. A patch's list marks these with ≈.
 - The second jet at the old arch can't be avoided.
 - When several clouds land on one beat, friends come in alphabetical order, and then water.
+  The colors that run into a patch from one splash are in their friends' alphabetical order too.
 - The flat shirt shows a patch's latest 16 colors, and counts the earlier ones.
