@@ -134,6 +134,19 @@ test "each patch shows its own leader and total, and the powder or water that's 
     == ["B5 C7+6 C8 C8 E6 B5", "R B5 mix C8 L L C8 D7 B5 R", "B5 F3 A6 A6 D7 B5"]
 }
 
+test "a shirt that's left in the courtyard for twelve minutes still marks the coming water" {
+  // Gauri, Hari and the water all reach this square.
+  route = "^>>>>>>>>>>>>>>>>>>>>>>>>v>>>>>>>^>>>>>>>>>>>>>>>>>>>>^>>>>>>v>>>>>>>>>>>>^>>>>>>>>v"
+  var game = Game.new()
+  game.app.walk = walked(hometown, route.pad_end(1186, '.'))
+  screen = game.screen()
+  expect screen.contains("In 5 beats: Gauri's red + Water.")
+
+  // The left sleeve is in both views, and the shoulders are only in the back view.
+  top_row = small_labels(screen)[0]
+  expect top_row.count("≈") == 2 and top_row.count("+3") == 1
+}
+
 test "the flat shirt has each giver's name on their own patches, and marks the colors that ran" {
   var game = Game.new()
   screen = game.press(winning_route)
