@@ -3,12 +3,14 @@ import extra/term_ui as ui
 import extra/tui { Key, Run }
 import ./app { App }
 import ./body { Part }
+import ./clouds { Puff }
 import ./commentary
 import ./flat_view
 import ./forecast
 import ./friends { Friend }
 import ./hometown { district_at }
 import ./palette { backdrop, colored, gray, marigold, white }
+import ./patch { Patch }
 import ./shirt_view { Cut }
 import ./street_view
 import ./walk { Move, Walk }
@@ -99,7 +101,9 @@ fn street(edit app: App) {
   ui.row(gap: 2, padding: (1, 0), () => {
     (columns, rows) = Cut.small.size()
     ui.canvas(width: :fixed(columns), height: :fixed(rows), (edit frame) => {
-      shirt_view.draw(edit frame, app.walk.shirt, :small, part => short_label(app.walk, part))
+      shirt_view.draw(edit frame, app.walk.shirt, :small, part => {
+        short_label(app.walk.shirt.at(part), forecast.bound_for(app.walk, part))
+      })
     })
 
     friend_list(app.walk)
@@ -137,15 +141,14 @@ fn flat_shirt(edit app: App) {
 }
 
 // The keeper's initial and strength, as in A7, and then what's about to land there, as in +5.
-fn short_label(walk: Walk, part: Part) -> List<Run> {
-  patch = walk.shirt.at(part)
+fn short_label(patch: Patch, coming: [Puff]) -> List<Run> {
   text = match patch.keeper() {
     some(friend) => "{friend.initial()}{patch.strength(friend)}"
     none => if patch.coats.is_empty() { "" } else { "mix" }
   }
 
   var runs: List<Run> = [Run { text, style: shirt_view.label_style(patch) }]
-  for puff in forecast.bound_for(walk, part) {
+  for puff in coming {
     runs.push(
       colored(
         if puff.load is :water { "≈" } else { "+{puff.strength}" },

@@ -1,6 +1,11 @@
 // A Session runs the view with no terminal.
+import ./body { Approach, Side }
+import ./clouds { drift_to, full_strength }
+import ./grid { Spot }
 import ./helpers { careless_route, route_to_second_jet, walked, winning_route }
 import ./hometown { hometown }
+import ./shirt { Shirt }
+import ./town { Load }
 
 type Game { app: App, session: ui.Session }
 
@@ -145,6 +150,46 @@ test "a shirt that's left in the courtyard for twelve minutes still marks the co
   // The left sleeve is in both views, and the shoulders are only in the back view.
   top_row = small_labels(screen)[0]
   expect top_row.count("≈") == 2 and top_row.count("+3") == 1
+}
+
+type Digits = Int where 1 <= it <= 12
+
+// What's been thrown at a patch, and what's coming to it.
+data Stain { giver: Friend, digits: Digits, coming: Load? }
+
+test "however much color is on the shirt, every label can be read whole" (stains: [Stain; 12]) {
+  var shirt = Shirt.new()
+  for index, stain in stains {
+    shirt.dust([Part.all[index]], stain.giver, 10.pow(stain.digits) - 1)
+  }
+
+  approach = Approach { heading: :east, throw: :full }
+  labels = Part.all.map(part => {
+    coming = stains[Int(part)].coming.map(load => Puff { load, approach, strength: full_strength })
+    short_label(shirt.at(part), if coming is some(puff) { [puff] } else { [] })
+  })
+
+  var frame = tui.Frame.new(Cut.small.size())
+  shirt_view.draw(edit frame, shirt, :small, part => labels[Int(part)])
+  seen: List<Side> = [:right, :front, :left, :left, :back, :right]
+  for (row, height) in [(1, 3), (4, 2), (7, 1)] {
+    parts =
+      seen.flat_map(side => Part.all.filter(part => (part.side, part.height) == (side, height)))
+    written = parts.flat_map(part => labels[Int(part)].map(run => run.text)).join("")
+    shown = labels_in(frame.text().lines()[row], :small).replace("L", "").replace("R", "")
+    expect shown.replace(" ", "") == written
+  }
+}
+
+// The test above relies on this, since a label has room to mark just one cloud.
+test "no square in town is reached by two throwers' clouds from the same side" {
+  for y, row in hometown.rows {
+    for x in 0..row.size {
+      throwers =
+        hometown.throwers.filter(each => drift_to(hometown, each, Spot { x, y }) is not none)
+      expect Set.of(throwers.map(each => each.heading)).size == throwers.size
+    }
+  }
 }
 
 test "the flat shirt has each giver's name on their own patches, and marks the colors that ran" {
