@@ -35,4 +35,5 @@
 - The second jet at the old arch can't be avoided.
 - When several clouds land on one beat, friends come in alphabetical order, and then water.
   The colors that run into a patch from one splash are in their friends' alphabetical order too.
+- In the street, a patch's label shows a total of 1,000 or more as `≥1k`.
 - The flat shirt shows a patch's latest 16 colors, and counts the earlier ones.

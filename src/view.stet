@@ -140,10 +140,17 @@ fn flat_shirt(edit app: App) {
   if ui.is_pressed(:char('r')) { app.start_over() }
 }
 
+// With more than three digits, one patch's label would be written over the next one's.
+fn short_total(total: Int) -> Text {
+  if total < 1000 { "{total}" } else { "≥1k" }
+}
+
+expect short_total(999) == "999" and short_total(1000) == "≥1k"
+
 // The keeper's initial and strength, as in A7, and then what's about to land there, as in +5.
 fn short_label(patch: Patch, coming: [Puff]) -> List<Run> {
   text = match patch.keeper() {
-    some(friend) => "{friend.initial()}{patch.strength(friend)}"
+    some(friend) => "{friend.initial()}{short_total(patch.strength(friend))}"
     none => if patch.coats.is_empty() { "" } else { "mix" }
   }
 
