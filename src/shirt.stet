@@ -49,12 +49,20 @@ spec fn Shirt.is_half_of_gap(self, amount: Int, part: Part, giver: Friend, wet: 
   is_enough and (amount == 0 or (amount > 0 and has_source))
 }
 
+// From this position on, each friend has one coat at most, in the order that friends are listed.
+spec fn is_one_each(coats: [Coat], from: Size) -> Bool {
+  every at in from + 1..coats.size { Int(coats[at - 1].giver) < Int(coats[at].giver) }
+}
+
 // These are a part's coats after a splash: those it had, and then what ran in.
 pub spec fn Shirt.soaks_to(self, coats: [Coat], part: Part, wet: [Part]) -> Bool {
   dry = @at(part).coats
-  dry.is_prefix_of(coats) and powder_count(coats) == powder_count(dry) and every giver: Friend {
-    @is_half_of_gap(total(coats, giver) - total(dry, giver), part, giver, wet)
-  }
+  dry.is_prefix_of(coats)
+    and powder_count(coats) == powder_count(dry)
+    and is_one_each(coats, dry.size)
+    and every giver: Friend {
+      @is_half_of_gap(total(coats, giver) - total(dry, giver), part, giver, wet)
+    }
 }
 
 fn can_run(from: Part, to: Part, wet: [Part]) -> Bool {
@@ -94,6 +102,11 @@ fn Shirt.soaked_patch(self, part: Part, wet: [Part]) -> Patch {
           + if Int(friend) < done { @inflow(part, friend, wet) } else { 0 }
     }
 
+    invariant is_one_each(patch.coats, @at(part).coats.size)
+    invariant every at in @at(part).coats.size..patch.coats.size {
+      Int(patch.coats[at].giver) < done
+    }
+
     amount = @inflow(part, giver, wet)
     if amount > 0 { patch.receive(Coat { giver, amount, source: :water }) }
   }
@@ -129,6 +142,7 @@ pub fn Shirt.soak(edit self, wet: [Part]) {
 
 pub fn Shirt.parts_kept_by(self, friend: Friend) -> List<Part> {
   claim every part: Part { result.has(part) == is_strongest(@at(part).coats, friend) }
+  claim result.size == Part.all.count(part => is_strongest(@at(part).coats, friend))
 
   Part.all.filter(part => @at(part).keeper() == friend)
 }
@@ -141,6 +155,7 @@ pub fn Shirt.wears(self, friend: Friend) -> Bool {
 
 pub fn Shirt.friends_worn(self) -> List<Friend> {
   claim every friend: Friend { result.has(friend) == @wears(friend) }
+  claim result.size == Friend.all.count(friend => @wears(friend))
 
   Friend.all.filter(friend => @wears(friend))
 }

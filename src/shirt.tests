@@ -46,3 +46,11 @@ test "standing under water for a long time comes to rest" {
   shirt.soak(Part.all)
   expect shirt == rested and Part.all.all(part => shirt.at(part).strength(:asha) <= 9)
 }
+
+test "colors that run in together are listed alphabetically by friend" {
+  var shirt = Shirt.new()
+  for friend in Friend.all.reversed() { shirt.dust([:chest], friend, 30) }
+  shirt.soak([:chest])
+  expect shirt.at(:belly).coats.map(coat => coat.giver)
+    == Friend.all.sorted_by(friend => friend.title)
+}
