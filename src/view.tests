@@ -226,6 +226,52 @@ test "only surviving patches are labeled, and Grandmother asks after the rest" {
   expect cloth_of(screen).count("mixed") == 2
 }
 
+test "with one friend missing, Grandmother names them and doesn't say that it's everyone" {
+  var game = Game.new()
+  screen = game.press(winning_route[..85] + "z" + winning_route[85..])
+  expect screen.contains("in 95 beats, and your shirt shows 7 of 8")
+  expect screen.contains("save one for Farid.") and not screen.contains("never washing")
+}
+
+test "on the way, the flat shirt says just who is still to catch" {
+  (beats, score, verdict) = each(
+    (78, 6, "Still to catch: Gauri and Hari."),
+    (82, 7, "Still to catch: Gauri."),
+    (83, 8, "That's everyone. Now get it there!"),
+  )
+  var game = Game.new()
+  top = game.press(winning_route[..beats] + "\t").lines()[..2].map(line => line.trim())
+  expect top == ["So far, your shirt shows {score} of 8 friends.", verdict]
+}
+
+test "the list of friends counts each one's patches" {
+  var game = Game.new()
+  screen = game.press(winning_route[..93])
+  expect screen.lines()[14..22].map(line => line.cut_text("██ ").1?.trim() else "") == [
+    "Asha  ✓ 1 patch",
+    "Bilal ✓ 1 patch",
+    "Charu ✓ 1 patch",
+    "Dev   ✓ 2 patches",
+    "Esha  ✓ 1 patch",
+    "Farid ✓ 1 patch",
+    "Gauri ✓ 2 patches",
+    "Hari  ✓ 3 patches",
+  ]
+}
+
+test "the brackets are on the patch whose colors are listed" {
+  var game = Game.new()
+  screen = game.press(winning_route + "vv<<")
+  expect screen.contains("Your back hem: ") and screen.count("[") == 1
+  expect labels_in(screen.lines()[15], :large) == "Bilal Hari Asha Asha [Dev] Bilal"
+}
+
+test "in the street, a stray r doesn't throw the walk away" {
+  var game = Game.new()
+  _ = game.press(">>>>r")
+  expect game.app.walk == walked(hometown, ">>>>")
+}
+
 test "after arriving you can't walk on, but you can start over" {
   var game = Game.new()
   expect game.press(careless_route + "\t").contains("You reach Grandmother's")
