@@ -37,3 +37,8 @@ test "neighbors share an edge, all the way around the body" {
   (a, b) = (each(Part.all), each(Part.all))
   expect a.touches(b) == b.touches(a) and not a.touches(a)
 }
+
+test "a part is called by its own name" {
+  part = each(Part.all)
+  expect part.title == part.name.replace("_", " ")
+}

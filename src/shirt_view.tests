@@ -33,3 +33,17 @@ test "a color is drawn on its own patch, and nowhere else" {
     }
   }
 }
+
+test "a patch looks most like the friend who keeps it, even if they lead by just 1" {
+  var shirt = Shirt.new()
+  shirt.dust(Part.all, :gauri, 9)
+  shirt.dust(Part.all, :dev, 8)
+  var red_cells = 0, blue_cells = 0
+  for run in drawn(shirt, :large, _ => "").runs().flat_map(runs => runs) {
+    :rgb(red, _, blue) = run.style.color else continue
+    cells = run.text.count("▀")
+    if red > blue { red_cells += cells } else { blue_cells += cells }
+  }
+
+  expect red_cells > 2 * blue_cells and blue_cells > 0
+}

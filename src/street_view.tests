@@ -39,3 +39,9 @@ test "clouds are drawn where they are, and the ground is stained just where they
     }
   }
 }
+
+test "each thrower points the way that they throw" {
+  walk = Walk.new(hometown)
+  expect hometown.throwers.map(thrower => square_at(walk, thrower.spot).glyphs).join(" ")
+    == "A↓ B↑ C← D↓ E↓ F↑ G→ H← w↑ w↓ w↑ w↓"
+}
