@@ -5,6 +5,10 @@
   patch is "mixed" until one color gets ahead. The other reading is that the later color wins.
 - **What makes a color strong?** Here it's the total amount of it on the patch, whatever the order.
 - **Does water wash color out?** Here it doesn't. It only spreads color, so a patch's list only grows.
+  The patch that a color runs from loses none, so a splash leaves more color on the shirt in all.
+- **Should walking up a jet splash you twice a beat?** The jets at the old arch have no gaps, so a
+  step toward one passes one cloud and ends in the next. Here only the second lands, as if you'd
+  stood there. The other reading is that both do.
 
 ## Rules that must always hold
 1. Powder lands only on the parts of my shirt that face it and aren't sheltered.
@@ -26,7 +30,8 @@
   trees and the door stop it. Carts and people don't, and the wisps behind it are only for show.
 - A cloud lands on the side that faces where it came from, however you stepped into it. Each patch
   that it reaches gets its whole strength, on every beat that you're in it.
-- Walking straight at a cloud catches it. You can't swap places with it.
+- Walking straight at a cloud catches it. You can't swap places with it, unless the same thrower's
+  next cloud catches you on that beat instead.
 - A throw is full, high, low or lobbed. Ducking hides the hem and lowers the other patches by one,
   and you can walk while ducking.
 - A cart shelters only the square just downwind of it.

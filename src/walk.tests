@@ -74,6 +74,12 @@ test "keeping pace with a cloud catches it on every beat" {
   expect walked(yard, ".^vv").shirt.at(:left_hip).coats.map(coat => coat.amount) == [8, 7, 6]
 }
 
+test "walking into a stream with no gaps catches it once a beat" {
+  var town = copy yard
+  town.throwers[0].period = 1
+  expect walked(town, "^^").shirt.at(:left_hip).coats.map(coat => coat.amount) == [8, 9]
+}
+
 test "water from the street runs the colors on the side that it hits" {
   var town = copy yard
   town.throwers.push(Thrower {
