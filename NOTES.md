@@ -9,6 +9,11 @@
 - **Should walking up a jet splash you twice a beat?** The jets at the old arch have no gaps, so a
   step toward one passes one cloud and ends in the next. Here only the second lands, as if you'd
   stood there. The other reading is that both do.
+- **Should the flat shirt show a patch's whole list?** The patch keeps it all, but the screen shows
+  the latest 16 and counts the rest. A walk that lingers passes 16 easily. Showing more needs a key
+  to page through them.
+- **Should the game be playable with fewer than 256 colors?** With 16, Asha looks like Farid and
+  Esha like Gauri. With NO_COLOR, stained ground doesn't show, and a wisp can look like a cloud.
 
 ## Rules that must always hold
 1. Powder lands only on the parts of my shirt that face it and aren't sheltered.
@@ -23,6 +28,7 @@
 - The shirt has four sides of three patches each. Left and right are the wearer's.
 - Every move takes one beat, even a step that's blocked. Unless the game is paused, a beat also
   passes after 0.6 s with no move. There's no time limit, and you may walk back.
+- Letter keys work only in lower case.
 - Starting over leaves a paused game paused.
 - Time stops on the welcome screen, on the flat shirt and while the terminal is too small.
 - The town is the same every time. Everyone throws on a steady beat, and never runs out.
