@@ -19,6 +19,12 @@ test "q quits, and the terminal is put back" {
   expect Stdout.out.contains("Your street")
 }
 
+test "Q quits with status 0, on the welcome screen, in the street and on the flat shirt" {
+  run_as_written()
+  Stdin.after(1s, each("Q", "\rQ", "\r\tQ"))
+  expect main() == 0 and Terminal.mode is :normal
+}
+
 test "Ctrl-C isn't a success" {
   run_as_written()
   Stdin.after(1s, "\x03")

@@ -32,6 +32,11 @@ const move_keys: List<(Key, Move)> = [
   (:char(' '), :wait),
 ]
 
+// Letters work in either case, so that Caps Lock makes no difference.
+fn is_pressed(key: Key) -> Bool {
+  ui.is_pressed(key) or (key is :char(letter) and ui.is_pressed(:char(letter.upper_ascii())))
+}
+
 pub fn show(edit app: App) {
   ui.column(height: :fill, style: white.on(backdrop), () => ui.with_size((columns, rows) => {
     if columns < min_columns or rows < min_rows {
@@ -46,7 +51,7 @@ pub fn show(edit app: App) {
     })
   }))
 
-  if ui.is_pressed(:char('q')) { ui.quit() }
+  if is_pressed(:char('q')) { ui.quit() }
 }
 
 const story = "It's Holi, and eight friends are waiting between you and Grandmother's house. "
@@ -78,7 +83,7 @@ fn welcome(edit app: App) {
 
   ui.spacer()
   key_line("enter set out  q quit")
-  if ui.is_pressed(:enter) or ui.is_pressed(:char(' ')) { app.screen = :street }
+  if is_pressed(:enter) or is_pressed(:char(' ')) { app.screen = :street }
 }
 
 fn street(edit app: App) {
@@ -114,11 +119,11 @@ fn street(edit app: App) {
   key_line("arrows step  z x turn  c duck  space wait  p {pace}  tab shirt  q quit")
 
   for (key, move) in move_keys {
-    if ui.is_pressed(key) { app.play(move) }
+    if is_pressed(key) { app.play(move) }
   }
 
-  if ui.is_pressed(:tab) { app.screen = :flat_shirt }
-  if ui.is_pressed(:char('p')) { app.is_step_by_step = not app.is_step_by_step }
+  if is_pressed(:tab) { app.screen = :flat_shirt }
+  if is_pressed(:char('p')) { app.is_step_by_step = not app.is_step_by_step }
 
   // The timer is named after the beat, so every move starts it again.
   if not app.is_step_by_step and ui.after("beat {app.walk.beat}", idle_beat) { app.play(:wait) }
@@ -133,11 +138,11 @@ fn flat_shirt(edit app: App) {
   )
 
   for (key, move) in move_keys {
-    if move is :step(direction) and ui.is_pressed(key) { app.select_toward(direction) }
+    if move is :step(direction) and is_pressed(key) { app.select_toward(direction) }
   }
 
-  if can_go_on and ui.is_pressed(:tab) { app.screen = :street }
-  if ui.is_pressed(:char('r')) { app.start_over() }
+  if can_go_on and is_pressed(:tab) { app.screen = :street }
+  if is_pressed(:char('r')) { app.start_over() }
 }
 
 // With more than three digits, one patch's label would be written over the next one's.

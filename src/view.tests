@@ -41,6 +41,19 @@ test "each key makes its move, and the player is drawn in their pose" {
   expect game.app.walk == walk
 }
 
+test "with Caps Lock on, each letter does just what it does without" {
+  way_there = each("", "\r>>>>", "\r>>>>\t", "\r" + careless_route)
+  letter = "{Char(u8(each(0..26) + 'a'))}"
+  outcomes = [letter, letter.upper_ascii()].map(key => {
+    var game = Game { app: App.new(), session: ui.Session.new((80, 24)) }
+    _ = game.press(way_there)
+    game.session.send_keys(key)
+    (game.screen(), game.app, game.session.has_quit())
+  })
+
+  expect outcomes[0] == outcomes[1] and outcomes[1].2 == (letter == "q")
+}
+
 test "the clouds drift on while you hesitate, and a move gives you a full beat again" {
   var game = Game.new()
   game.idle(600ms)
@@ -88,7 +101,7 @@ test "nothing happens while the terminal is too small to show it" {
   expect game.screen().contains("at least 80 by 24")
   _ = game.press(">")
   game.idle(1m)
-  _ = game.press("q")
+  _ = game.press(each("q", "Q"))
   expect game.app.walk.beat == 0 and game.session.has_quit()
 }
 
