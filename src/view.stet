@@ -111,7 +111,12 @@ fn street(edit app: App) {
       })
     })
 
-    friend_list(app.walk)
+    ui.column(width: :fill, () => {
+      friend_list(app.walk)
+      if app.is_step_by_step {
+        ui.label("Paused", style: backdrop.on(marigold, bold: true), align: :center)
+      }
+    })
   })
 
   ui.spacer()

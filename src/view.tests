@@ -16,8 +16,16 @@ fn Game.new() -> Game {
   game
 }
 
-fn Game.screen(edit self) -> Text {
-  @session.render((edit provider) => with ui.View = edit provider { show(edit @app) }).text()
+fn Game.frame(edit self) -> tui.Frame {
+  @session.render((edit provider) => with ui.View = edit provider { show(edit @app) })
+}
+
+fn Game.screen(edit self) -> Text { @frame().text() }
+
+// The style of the first place on the screen that has this text, all in one style.
+fn Game.style_of(edit self, text: Str) -> tui.Style {
+  runs = @frame().runs().flat_map(row => row)
+  runs.first_where(run => run.text.contains(text))?.style else panic("{text} isn't shown")
 }
 
 // Takes a route's marks for the arrows and the space bar, and returns the screen afterward.
@@ -86,6 +94,29 @@ test "starting over leaves a paused game paused" {
   _ = game.press("p>\tr")
   game.idle(1m)
   expect game.app.walk.beat == 0
+}
+
+test "a paused game says so on a bright banner, which hides nothing" {
+  var game = Game.new()
+  running = game.press(winning_route[..each(0, 30, 70, 93)])
+  paused = game.press("p")
+  expect not running.contains("Paused")
+  expect game.style_of("Paused").background == marigold.color()
+  expect paused.replace("Paused", "").lines()[..23].map(line => line.trim_end())
+    == running.lines()[..23].map(line => line.trim_end())
+}
+
+test "with Caps Lock on, you can turn, duck, pause, start over and quit" {
+  var game = Game.new()
+  screen = game.press("pXZC")
+  expect screen.contains("beat 3") and screen.contains("_→") and screen.contains("Paused")
+  expect not game.press("P").contains("Paused")
+  expect game.press("P").contains("Paused")
+
+  restarted = game.press("\tR")
+  expect restarted.contains("beat 0") and restarted.contains("Paused")
+  _ = game.press("Q")
+  expect game.session.has_quit()
 }
 
 test "time stops on the welcome screen" {
