@@ -4,7 +4,7 @@ import extra/tui { Run }
 import ./body { Part }
 import ./commentary { listed }
 import ./friends { Friend }
-import ./palette { backdrop, colored, gray, marigold, white }
+import ./palette { backdrop, colored, gray, marigold, plum, white }
 import ./patch { Patch }
 import ./shirt_view { Cut }
 import ./walk { Walk }
@@ -48,14 +48,11 @@ fn verdict(walk: Walk) -> Text {
 
 fn label(patch: Patch, is_selected: Bool) -> List<Run> {
   name = patch.keeper()?.title else if patch.coats.is_empty() { "" } else { "mixed" }
-  text = if is_selected { "[{name.pad_end(1)}]" } else { "{name}" }
-  [
-    if is_selected {
-      colored(text, white)
-    } else {
-      Run { text, style: shirt_view.label_style(patch) }
-    },
-  ]
+  if is_selected {
+    return [Run { text: "[{name.pad_end(1)}]", style: white.on(plum, bold: true) }]
+  }
+
+  [Run { text: name, style: shirt_view.label_style(patch) }]
 }
 
 fn history(part: Part, patch: Patch) -> List<Run> {

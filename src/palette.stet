@@ -31,6 +31,9 @@ pub const white = Rgb(250, 247, 240)
 pub const gray = Rgb(165, 158, 160)
 pub const marigold = Rgb(255, 190, 70)
 
+// Darker than any cloth and brighter than the backdrop, so that it shows against both.
+pub const plum = Rgb(140, 0, 140)
+
 pub fn colored(text: Str, color: Rgb) -> Run { Run { text, style: color.on(backdrop) } }
 
 pub table of_friend(friend: Friend) -> Rgb {

@@ -310,6 +310,29 @@ test "the brackets are on the patch whose colors are listed" {
   expect labels_in(screen.lines()[15], :large) == "Bilal Hari Asha Asha [Dev] Bilal"
 }
 
+fn distance(a: tui.Color, b: tui.Color) -> Int {
+  (:rgb(red, green, blue), :rgb(other_red, other_green, other_blue)) = (a, b) else {
+    panic("the game sets every color")
+  }
+
+  gaps = [Int(red) - other_red, Int(green) - other_green, Int(blue) - other_blue]
+  gaps.sum(gap => gap * gap).isqrt()
+}
+
+test "on every patch, the picked label is far in color from the backdrop and from all the cloth" {
+  var game = Game.new()
+  _ = game.press(each("\t", careless_route, winning_route))
+  game.app.selected = each(Part.all)
+  picked = game.style_of("[")
+  expect picked == game.style_of("]") and distance(picked.color, picked.background) > 200
+  expect distance(picked.background, backdrop.color()) > 120
+  for run in game.frame().runs()[3..18].flat_map(row => row) {
+    if run.style == picked or run.text.is_blank() { continue }
+    expect distance(picked.background, run.style.color) > 120
+    expect distance(picked.background, run.style.background) > 120
+  }
+}
+
 test "in the street, a stray r doesn't throw the walk away" {
   var game = Game.new()
   _ = game.press(">>>>r")
