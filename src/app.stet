@@ -3,6 +3,7 @@ import ./body { Part, Side }
 import ./commentary
 import ./grid { Direction }
 import ./hometown { hometown }
+import ./pages { has_page }
 import ./walk { Move, Walk }
 
 pub type Screen = welcome | street | flat_shirt
@@ -11,6 +12,8 @@ pub data App {
   walk: Walk,
   screen: Screen = :welcome,
   selected: Part = :chest,
+  // Which page of the selected patch's list the flat shirt shows. The latest is 0.
+  pages_back: Int = 0,
   // Whether the clouds hold still between moves, or drift on by themselves.
   is_step_by_step: Bool = false,
   news: Text = "",
@@ -22,7 +25,12 @@ pub fn App.play(edit self, move: Move) {
   before = copy @walk
   @walk.play(move)
   if commentary.news(before, @walk) is some(news) { @news = news }
-  if @walk.has_arrived() { @screen = :flat_shirt }
+  if @walk.has_arrived() { @lay_shirt_flat() }
+}
+
+pub fn App.lay_shirt_flat(edit self) {
+  @screen = :flat_shirt
+  @pages_back = 0
 }
 
 // Sideways, the selection goes around the shirt. To an onlooker's right is counterclockwise.
@@ -31,7 +39,13 @@ pub fn App.select_toward(edit self, direction: Direction) {
   height = @selected.height - direction.south_by
   if Part.all.first_where(part => part.side == side and part.height == height) is some(next) {
     @selected = next
+    @pages_back = 0
   }
+}
+
+// Does nothing if there's no such page.
+pub fn App.go_to_page(edit self, pages_back: Int) {
+  if has_page(@walk.shirt.at(@selected).coats, pages_back) { @pages_back = pages_back }
 }
 
 pub fn App.start_over(edit self) {

@@ -4,15 +4,13 @@ import extra/tui { Run }
 import ./body { Part }
 import ./commentary { listed }
 import ./friends { Friend }
+import ./pages { Page, page_of }
 import ./palette { backdrop, colored, gray, marigold, plum, white }
 import ./patch { Patch }
 import ./shirt_view { Cut }
 import ./walk { Walk }
 
-// This many fit in the rows below the shirt.
-const coats_shown = 16
-
-pub fn show(walk: Walk, selected: Part) {
+pub fn show(walk: Walk, selected: Part, pages_back: Int) {
   ui.label(headline(walk), style: marigold.on(backdrop, bold: true), align: :center)
   ui.label(verdict(walk), align: :center)
   ui.label("")
@@ -26,7 +24,8 @@ pub fn show(walk: Walk, selected: Part) {
   })
 
   ui.label("")
-  ui.column(padding: (1, 0), () => ui.styled_text(history(selected, walk.shirt.at(selected))))
+  page = page_of(walk.shirt.at(selected).coats, pages_back)
+  ui.column(padding: (1, 0), () => ui.styled_text(history(selected, page)))
 }
 
 fn headline(walk: Walk) -> Text {
@@ -55,18 +54,16 @@ fn label(patch: Patch, is_selected: Bool) -> List<Run> {
   [Run { text: name, style: shirt_view.label_style(patch) }]
 }
 
-fn history(part: Part, patch: Patch) -> List<Run> {
+fn history(part: Part, page: Page) -> List<Run> {
   var runs: List<Run> = [colored("Your {part.title}: ", white)]
-  if patch.coats.is_empty() { runs.push(colored("still white", gray)) }
-  if patch.coats.size > coats_shown {
-    runs.push(colored("{patch.coats.size - coats_shown} earlier → ", gray))
-  }
-
-  for index, coat in patch.coats.last_items(coats_shown) {
+  if page.coats.is_empty() { runs.push(colored("still white", gray)) }
+  if page.earlier > 0 { runs.push(colored("{page.earlier} earlier → ", gray)) }
+  for index, coat in page.coats {
     if index > 0 { runs.push(colored(" → ", gray)) }
     wave = if coat.source is :water { "≈" } else { "" }
     runs.push(colored("{wave}{coat.giver.color} {coat.amount}", palette.of_friend(coat.giver)))
   }
 
+  if page.later > 0 { runs.push(colored(" → {page.later} later", gray)) }
   runs
 }

@@ -127,7 +127,7 @@ fn street(edit app: App) {
     if is_pressed(key) { app.play(move) }
   }
 
-  if is_pressed(:tab) { app.screen = :flat_shirt }
+  if is_pressed(:tab) { app.lay_shirt_flat() }
   if is_pressed(:char('p')) { app.is_step_by_step = not app.is_step_by_step }
 
   // The timer is named after the beat, so every move starts it again.
@@ -135,17 +135,18 @@ fn street(edit app: App) {
 }
 
 fn flat_shirt(edit app: App) {
-  flat_view.show(app.walk, app.selected)
+  flat_view.show(app.walk, app.selected, app.pages_back)
   ui.spacer()
   can_go_on = not app.walk.has_arrived()
-  key_line(
-    "arrows pick a patch  {if can_go_on { "tab walk on  " } else { "" }}r start over  q quit"
-  )
+  way_back = if can_go_on { "tab walk on  " } else { "" }
+  key_line("arrows pick a patch  z x page  {way_back}r start over  q quit")
 
   for (key, move) in move_keys {
     if move is :step(direction) and is_pressed(key) { app.select_toward(direction) }
   }
 
+  if is_pressed(:char('z')) { app.go_to_page(app.pages_back + 1) }
+  if is_pressed(:char('x')) { app.go_to_page(app.pages_back - 1) }
   if can_go_on and is_pressed(:tab) { app.screen = :street }
   if is_pressed(:char('r')) { app.start_over() }
 }

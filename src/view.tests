@@ -365,6 +365,78 @@ test "a long list shows its latest colors, and counts the rest" {
   expect later.contains("5 earlier → pink 6") and later.contains("pink 6 → green 6")
 }
 
+// The left side gets 20 coats of Asha's pink, and then 18 of Bilal's green.
+const long_wait = "p" + ">".repeat(6) + ".".repeat(134) + ">".repeat(10) + "xx" + ".".repeat(108)
+
+// Reads the page that the flat shirt lists, however its rows are broken.
+fn entries_in(screen: Str) -> List<Text> {
+  rows = screen.lines()[..23].join(" ").words().list().join(" ")
+  list = rows.cut_text("Your ").1?.cut_text(": ").1 else panic("no patch is listed")
+  list.split_text(" → ").map(entry => Text(entry))
+}
+
+fn times(count: Size, entry: Str) -> List<Text> { List.filled(count, Text(entry)) }
+
+test "z and x page through a long list, and do nothing at its ends" {
+  var game = Game.new()
+  latest = game.press(long_wait + "\t>")
+  expect latest.contains("[Asha]") and latest.lines()[23].contains("z x page")
+  expect entries_in(latest) == times(1, "22 earlier") + times(16, "green 6")
+  expect game.press("x") == latest
+
+  middle = game.press("z")
+  expect entries_in(middle)
+    == times(1, "6 earlier") + times(14, "pink 6") + times(2, "green 6") + times(1, "16 later")
+
+  earliest = game.press("z")
+  expect entries_in(earliest) == times(6, "pink 6") + times(1, "32 later")
+  expect game.press("z") == earliest
+  expect game.press("x") == middle
+}
+
+test "picking another patch or opening the shirt again shows the latest page" {
+  var game = Game.new()
+  middle = game.press(long_wait + "\t>z")
+  expect game.press("^") == middle
+
+  ribs = game.press("v")
+  expect ribs.contains("Your left ribs: 22 earlier")
+  street = game.press("z\t")
+  expect street.contains("beat 260") and street.contains("@←")
+  expect game.press("\t") == ribs
+}
+
+test "a list of exactly 16 has one page" {
+  var game = Game.new()
+  screen = game.press("p>>>>>>" + ".".repeat(107) + "\t>")
+  expect entries_in(screen) == times(16, "pink 6")
+  expect game.press("z") == screen and game.press("x") == screen
+}
+
+test "arriving shows the latest page, and you can still page after it" {
+  var game = Game.new()
+  route = ">>>>" + ".".repeat(7 * 24) + careless_route[..1] + careless_route[5..]
+  _ = game.press("p" + route[..route.size - 1] + "\t>z")
+  expect game.app.pages_back == 1
+
+  latest = game.press("\t>")
+  expect latest.contains("You reach Grandmother's") and not latest.contains(" later")
+  arrived = copy game.app.walk
+  expect entries_in(game.press("z")).last() == "16 later"
+  expect game.press("x") == latest and game.app.walk == arrived
+}
+
+test "no way of looking at the flat shirt changes the walk" (choices: List<u8>) {
+  var game = Game.new()
+  game.app.walk = walked(hometown, long_wait[1..])
+  before = copy game.app.walk
+  _ = game.press("\t")
+  keys = ["^", ">", "v", "<", "z", "x", "Z", "X", "c", ".", "p"]
+  for choice in choices.first_items(30) { _ = game.press(keys[choice % keys.size]) }
+  game.idle(1m)
+  expect game.app.walk == before and not game.app.is_step_by_step
+}
+
 test "a larger terminal shows the same game in its middle" {
   var game = Game.new()
   top_line = copy game.screen().lines()[0]
