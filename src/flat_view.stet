@@ -1,4 +1,4 @@
-// The shirt laid flat, with each patch labeled with its giver, and one patch's colors in order.
+// The shirt laid flat, with each patch labeled with its giver, and one patch's totals and colors.
 import extra/term_ui as ui
 import extra/tui { Run }
 import ./body { Part }
@@ -10,10 +10,18 @@ import ./patch { Patch }
 import ./shirt_view { Cut }
 import ./walk { Walk }
 
+// The totals and the page share this much of the screen with the blank rows around the shirt. At
+// their longest, with eight totals and 16 colors of five digits each, they need all of it.
+const text_columns = 80
+const text_rows = 6
+
 pub fn show(walk: Walk, selected: Part, pages_back: Int) {
+  patch = walk.shirt.at(selected)
+  rows = totals(patch) + history(selected, page_of(patch.coats, pages_back))
+
   ui.label(headline(walk), style: marigold.on(backdrop, bold: true), align: :center)
   ui.label(verdict(walk), align: :center)
-  ui.label("")
+  if rows.size < text_rows { ui.label("") }
   ui.canvas(height: :fixed(Cut.large.size().1), (edit frame) => {
     shirt_view.draw(
       edit frame,
@@ -23,9 +31,8 @@ pub fn show(walk: Walk, selected: Part, pages_back: Int) {
     )
   })
 
-  ui.label("")
-  page = page_of(walk.shirt.at(selected).coats, pages_back)
-  ui.column(padding: (1, 0), () => ui.styled_text(history(selected, page)))
+  if rows.size < text_rows - 1 { ui.label("") }
+  for row in rows { ui.styled_text(row, wraps: false) }
 }
 
 fn headline(walk: Walk) -> Text {
@@ -54,16 +61,34 @@ fn label(patch: Patch, is_selected: Bool) -> List<Run> {
   [Run { text: name, style: shirt_view.label_style(patch) }]
 }
 
-fn history(part: Part, page: Page) -> List<Run> {
-  var runs: List<Run> = [colored("Your {part.title}: ", white)]
-  if page.coats.is_empty() { runs.push(colored("still white", gray)) }
-  if page.earlier > 0 { runs.push(colored("{page.earlier} earlier → ", gray)) }
-  for index, coat in page.coats {
-    if index > 0 { runs.push(colored(" → ", gray)) }
-    wave = if coat.source is :water { "≈" } else { "" }
-    runs.push(colored("{wave}{coat.giver.color} {coat.amount}", palette.of_friend(coat.giver)))
+// Lays out a list, breaking rows only between entries, so that no number is parted from its name.
+fn list_rows(title: Str, entries: [Run], separator: Str) -> List<List<Run>> {
+  var rows = List<List<Run>>(), row: List<Run> = [colored(" {title}", white)]
+  for index, entry in entries {
+    ending = if index < entries.size - 1 { separator } else { "" }
+    runs = [colored(" ", gray), entry, colored(ending, gray)]
+    if tui.row_width(row) + tui.row_width(runs) > text_columns { rows.push(replace(edit row, [])) }
+    row.extend(runs)
   }
 
-  if page.later > 0 { runs.push(colored(" → {page.later} later", gray)) }
-  runs
+  rows + [row]
+}
+
+fn totals(patch: Patch) -> List<List<Run>> {
+  entries = patch.totals()
+    .map(share => colored("{share.giver.title} {share.total}", palette.of_friend(share.giver)))
+  if entries.is_empty() { [] } else { list_rows("Totals:", entries, ",") }
+}
+
+fn history(part: Part, page: Page) -> List<List<Run>> {
+  var entries = List<Run>()
+  if page.coats.is_empty() { entries.push(colored("still white", gray)) }
+  if page.earlier > 0 { entries.push(colored("{page.earlier} earlier", gray)) }
+  for coat in page.coats {
+    wave = if coat.source is :water { "≈" } else { "" }
+    entries.push(colored("{wave}{coat.giver.color} {coat.amount}", palette.of_friend(coat.giver)))
+  }
+
+  if page.later > 0 { entries.push(colored("{page.later} later", gray)) }
+  list_rows("Your {part.title}:", entries, " →")
 }

@@ -45,6 +45,16 @@ pub fn Patch.strength(self, friend: Friend) -> Int {
   sum
 }
 
+pub data Share { giver: Friend, total: Int }
+
+// Lists each friend who has color here, strongest first. Equal totals are in the friends' order.
+pub fn Patch.totals(self) -> List<Share> {
+  Friend.all
+    .map(giver => Share { giver, total: @strength(giver) })
+    .filter(share => share.total > 0)
+    .sorted_by(share => -share.total)
+}
+
 // Returns the friend whose color is the strongest here, or none if the patch is white or tied.
 pub fn Patch.keeper(self) -> Friend? {
   claim every friend: Friend { (result == some(friend)) == is_strongest(@coats, friend) }

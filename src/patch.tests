@@ -24,3 +24,18 @@ test "colors are listed in the order that they came, repeats included" {
   patch = patch_of([(:dev, 1), (:asha, 9), (:dev, 2)])
   expect patch.coats.map(coat => coat.giver) == [:dev, :asha, :dev]
 }
+
+test "a white patch has no totals" { expect Patch.new().totals() == [] }
+
+test "totals count powder and water, and come strongest first" {
+  var patch = patch_of([(:asha, 4), (:hari, 7), (:dev, 1), (:asha, 2)])
+  patch.receive(Coat { giver: :hari, amount: 3, source: :water })
+  expect patch.totals().map(share => "{share.giver.title} {share.total}")
+    == ["Hari 10", "Asha 6", "Dev 1"]
+}
+
+test "equal totals are in alphabetical order" {
+  patch = patch_of(Friend.all.reversed().map(friend => (friend, Amount(5))))
+  expect patch.totals().map(share => share.giver.title)
+    == Friend.all.map(friend => friend.title).sorted()
+}

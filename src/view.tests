@@ -5,7 +5,7 @@ import ./grid { Spot }
 import ./helpers { careless_route, route_to_second_jet, walked, winning_route }
 import ./hometown { hometown }
 import ./shirt { Shirt }
-import ./town { Load }
+import ./town { Load, Thrower, Town }
 
 type Game { app: App, session: ui.Session }
 
@@ -435,6 +435,74 @@ test "no way of looking at the flat shirt changes the walk" (choices: List<u8>) 
   for choice in choices.first_items(30) { _ = game.press(keys[choice % keys.size]) }
   game.idle(1m)
   expect game.app.walk == before and not game.app.is_step_by_step
+}
+
+// Reads the totals that the flat shirt shows, or none if it shows none.
+fn totals_in(screen: Str) -> Text? {
+  rest = try screen.cut_text("Totals: ").1
+  rest.cut_text("Your ").0.words().list().join(" ")
+}
+
+test "every page has the totals of the whole list, each in its friend's color" {
+  var game = Game.new()
+  _ = game.press(long_wait + "\t")
+  for key in [">", "x", "z", "z", "z", "x"] {
+    expect totals_in(game.press(key)) == "Asha 120, Bilal 108"
+    expect game.style_of("Asha 120").color == palette.of_friend(:asha).color()
+    expect game.style_of("Bilal 108").color == palette.of_friend(:bilal).color()
+  }
+}
+
+test "a mixed patch shows its tie, and a white patch has no totals" {
+  var game = Game.new()
+  chest = game.press(long_wait + ".".repeat(12) + "\t")
+  expect entries_in(chest) == ["still white"] and totals_in(chest) is none
+
+  sleeve = game.press(">")
+  expect sleeve.contains("[mixed]") and totals_in(sleeve) == "Asha 120, Bilal 120"
+  expect entries_in(sleeve)[0] == "24 earlier"
+}
+
+test "a patch with one color has one total" {
+  var game = Game.new()
+  expect totals_in(game.press("p>>>>>>" + ".".repeat(107) + "\t>")) == "Asha 96"
+}
+
+test "the ending opens on the chest, whose totals include what came by water" {
+  route = ">>>>>>>>>>>>>>>^>>>>>>>>>v>>>>>>>^>>>>>>>>c>>>>>>>>>v>>>>>c>>>vc."
+    + ">>>>>>>>>>>>>>>c^>>>>>>>>v>>^>"
+  var game = Game.new()
+  screen = game.press("p" + route)
+  expect screen.contains("in 95 beats, and your shirt shows 8 of 8 friends")
+  expect totals_in(screen) == "Charu 14, Farid 6, Bilal 2, Hari 1"
+  coats = game.app.walk.shirt.at(:chest).coats
+  expect coats.all(coat => coat.giver is not (:farid | :bilal) or coat.source is :water)
+  expect game.style_of("[Charu]").background != backdrop.color()
+}
+
+// All eight friends lob at the left sleeve for a long time, and then water runs it onto the chest.
+fn drenched_walk() -> Walk {
+  loads = Friend.all.map(friend => Load.powder(friend)) + [Load.water]
+  throwers = loads.map(load => {
+    spot = Spot { x: if load is :water { 2 } else { 1 }, y: 1 }
+    Thrower { spot, load, heading: :south, throw: :lobbed, spread: 0, period: 1 }
+  })
+
+  town = Town.new(["####", "#..#", "#..#", "####"], Spot { x: 1, y: 2 }, throwers)
+  walked(town, ".".repeat(10_000) + ">....")
+}
+
+test "at 80 by 24, the shirt, eight totals of five digits, a full page and the keys all fit" {
+  var game = Game.new()
+  _ = game.press("\t")
+  game.app.walk = drenched_walk()
+  screen = game.press("z")
+  expect screen.lines()[2].contains("front")
+    and screen.lines()[2..17].all(line => line.contains("▀"))
+  expect totals_in(screen) == Friend.all.map(friend => "{friend.title} 87187").join(", ")
+  ran = [22500, 11250].flat_map(amount => Friend.all.map(friend => "≈{friend.color} {amount}"))
+  expect entries_in(screen) == times(1, "8 earlier") + ran + times(1, "16 later")
+  expect screen.lines()[23].ends_with("q quit") and not screen.contains("…")
 }
 
 test "a larger terminal shows the same game in its middle" {
