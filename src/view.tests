@@ -480,6 +480,50 @@ test "the ending opens on the chest, whose totals include what came by water" {
   expect game.style_of("[Charu]").background != backdrop.color()
 }
 
+// Pages back to the start of the list, and then reads every page's colors, as a player would.
+fn Game.read_whole_list(edit self) -> List<Text> {
+  while entries_in(@screen())[0].ends_with(" earlier") { _ = @press("z") }
+  var colors = List<Text>(), entries = entries_in(@screen())
+  loop {
+    colors.append(entries.filter(entry => not entry[0].is_digit() and entry != "still white"))
+    if not entries[entries.size - 1].ends_with(" later") { return colors }
+    entries = entries_in(@press("x"))
+  }
+}
+
+test "the pages explain the totals, and the totals explain the label" (
+  progress: u8,
+  waits: u8,
+  part: Part,
+) {
+  var game = Game.new()
+  _ = game.press("\t")
+  stop = progress % winning_route.size
+  route = winning_route[..stop] + ".".repeat(waits) + winning_route[stop..]
+  game.app.walk = walked(hometown, route)
+  game.app.selected = part
+
+  colors = game.read_whole_list()
+  expect colors == game.app.walk.shirt.at(part).coats.map(coat => {
+    "{if coat.source is :water { "≈" } else { "" }}{coat.giver.color} {coat.amount}"
+  })
+
+  var sums = List<(Int, Text)>()
+  for friend in Friend.all {
+    amounts = colors.filter_map(entry => entry.cut_text("{friend.color} ").1?.to_int())
+    if not amounts.is_empty() { sums.push((amounts.sum(), friend.title)) }
+  }
+
+  sums.sort_by(((sum, name)) => (-sum, name[..]))
+  screen = game.screen()
+  expect (totals_in(screen) else "") == sums.map(((sum, name)) => "{name} {sum}").join(", ")
+  expect screen.contains(match sums {
+    [] => "[ ]"
+    [(best, _), (second, _), ..] if best == second => "[mixed]"
+    [(_, name), ..] => "[{name}]"
+  })
+}
+
 // All eight friends lob at the left sleeve for a long time, and then water runs it onto the chest.
 fn drenched_walk() -> Walk {
   loads = Friend.all.map(friend => Load.powder(friend)) + [Load.water]

@@ -36,7 +36,13 @@ fn main() {
   wait_for(terminal, edit screen, "@→")
   terminal.add(route.replace("^", "\x1b[A").replace("v", "\x1b[B").replace(">", "\x1b[C").bytes)
   wait_for(terminal, edit screen, "8 of 8 friends")
-  terminal.add("q".bytes)
+  wait_for(terminal, edit screen, "Totals: Charu")
+
+  // Start over with Caps Lock on, and stand in Asha's powder until there are three pages of it.
+  terminal.add("R{"\x1b[C".repeat(4)}{" ".repeat(7 * 39)}\t\x1b[CZZ".bytes)
+  wait_for(terminal, edit screen, "32 later")
+  wait_for(terminal, edit screen, "Totals: Asha 240")
+  terminal.add("Q".bytes)
 
   // Read to the end, since it can't end while the terminal's buffer is full.
   while tasks.limit_waits(10s, () => terminal.next()) is not none {}
