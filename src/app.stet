@@ -29,12 +29,17 @@ pub fn App.play(edit self, move: Move) {
 }
 
 pub fn App.lay_shirt_flat(edit self) {
+  claim identical(self, App { ..old self, screen: :flat_shirt, pages_back: 0 })
+
   @screen = :flat_shirt
   @pages_back = 0
 }
 
 // Sideways, the selection goes around the shirt. To an onlooker's right is counterclockwise.
 pub fn App.select_toward(edit self, direction: Direction) {
+  claim identical(@walk, old @walk)
+  claim @pages_back == if @selected == old @selected { old @pages_back } else { 0 }
+
   side = Side.all[(Int(@selected.side) - direction.east_by).floor_mod(Side.all.size)]
   height = @selected.height - direction.south_by
   if Part.all.first_where(part => part.side == side and part.height == height) is some(next) {
@@ -45,6 +50,12 @@ pub fn App.select_toward(edit self, direction: Direction) {
 
 // Does nothing if there's no such page.
 pub fn App.go_to_page(edit self, pages_back: Int) {
+  claim if has_page(@walk.shirt.at(@selected).coats, pages_back) {
+    identical(self, App { ..old self, pages_back })
+  } else {
+    identical(self, old self)
+  }
+
   if has_page(@walk.shirt.at(@selected).coats, pages_back) { @pages_back = pages_back }
 }
 

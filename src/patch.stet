@@ -47,8 +47,30 @@ pub fn Patch.strength(self, friend: Friend) -> Int {
 
 pub data Share { giver: Friend, total: Int }
 
+spec fn comes_before(a: Share, b: Share) -> Bool {
+  a.total > b.total or (a.total == b.total and Int(a.giver) < Int(b.giver))
+}
+
 // Lists each friend who has color here, strongest first. Equal totals are in the friends' order.
 pub fn Patch.totals(self) -> List<Share> {
+  claim every share in result {
+    share.total == total(@coats, share.giver) and share.total > 0
+  }
+
+  claim every coat in @coats {
+    any share in result { share.giver == coat.giver }
+  }
+
+  claim every at in 1..result.size { comes_before(result[at - 1], result[at]) }
+
+  // The patch is a friend's exactly when their total is shown, and is above every other one shown.
+  claim every friend: Friend {
+    is_strongest(@coats, friend) == any share in result {
+      share.giver == friend
+        and every other in result { other == share or other.total < share.total }
+    }
+  }
+
   Friend.all
     .map(giver => Share { giver, total: @strength(giver) })
     .filter(share => share.total > 0)

@@ -135,6 +135,9 @@ fn street(edit app: App) {
 }
 
 fn flat_shirt(edit app: App) {
+  // Only starting over changes the walk, or the shirt that's part of it.
+  claim if App.start_over never called { identical(app.walk, old app.walk) }
+
   flat_view.show(app.walk, app.selected, app.pages_back)
   ui.spacer()
   can_go_on = not app.walk.has_arrived()
