@@ -7,12 +7,15 @@
 4. Water only runs colors between neighboring patches, and never makes a color from nothing.
 5. I never walk through a house, a cart or a person, and once I arrive my shirt stays as it is.
 6. If the game says where a cloud will land and I hold still, that's where it lands.
-7. It's possible to arrive wearing every friend's color.
+7. In every town, making the watched moves myself arrives with all eight friends in exactly par.
 8. Paging from the first page to the last shows every color that the patch received, once each and
    in order.
 9. A patch's totals are the sums of its list. It's labeled with a friend exactly when their total is
    above every other one shown.
 10. Looking at the flat shirt never changes the walk or the shirt.
+11. A saved best never gets worse or goes missing, even if two games share the file or one is killed
+    while saving.
+12. Watching, or looking at the list, never changes my walk, my shirt or any best.
 
 ## Other rules
 - The shirt has four sides of three patches each. Left and right are the wearer's.
@@ -23,9 +26,10 @@
 - Every letter key works in upper case as it does in lower case, on every screen.
 - The game needs 256 colors.
 - While the game is paused, the street screen shows "Paused", which hides nothing else.
-- Starting over leaves a paused game paused.
-- Time stops on the welcome screen, on the flat shirt and while the terminal is too small.
-- The town is the same every time. Everyone throws on a steady beat, and never runs out.
+- Starting over stays in the same town. That and choosing a town leave a paused game paused.
+- Time stops on the welcome screen, on the flat shirt, on the list of towns and while the terminal
+  is too small.
+- Each town is the same every time. Everyone throws on a steady beat, and never runs out.
 - A cloud drifts a square each beat, starts at strength 9 and loses 1 for each square. Houses,
   trees and the door stop it. Carts and people don't, and the wisps behind it are only for show.
 - A cloud lands on the side that faces where it came from, however you stepped into it. Each patch
@@ -39,7 +43,7 @@
 - Water lands by the same rules as powder. Across each edge of a wet patch, both ways, each color
   makes up half of its gap to the richest neighbor, rounded down. A patch's list marks these with ≈.
 - Water washes nothing out, and the patch that a color runs from loses none.
-- The second jet at the old arch can't be avoided.
+- The second jet at town 1's old arch can't be avoided.
 - When several clouds land on one beat, friends come in alphabetical order, and then water.
   The colors that run into a patch from one splash are in their friends' alphabetical order too.
 - In the street, a patch's label shows a total of 1,000 or more as `≥1k`.
@@ -52,3 +56,29 @@
 - Every page comes with the patch's exact totals, powder and water alike: each friend who has color
   there, in that color, strongest first, and alphabetically if equal. A white patch has none.
 - At 80 by 24, the shirt, eight totals of five digits, a full page and the key line all fit.
+- A friend is "at risk" exactly when they count now, but wouldn't once the forecast clouds had landed.
+
+### Towns
+- No two of the 40 share their streets, or their order of friends from west to east.
+- Each of towns 2 to 40 has all eight friends once, at least four of whom throw the same way; carts
+  that give shelter; at least two children with water, one of whom can't be avoided; a door 60 to
+  110 steps away by the shortest way; and named stretches, with tips that are true there.
+- Par is the beats of the walk that w shows, and at most one and a half times the fewest steps to the
+  door. Town 1's is 94.
+- The list has four columns of ten, and the pick stops at its edges. Enter begins a new walk even in
+  the current town.
+
+### Bests
+- Only my own arriving sets a best, even with no friends. More friends is better, then fewer beats.
+- The file is read when the game starts and on each arrival, so that's when another game's bests
+  show up. "New best!" has to beat those too.
+- A file is damaged if it isn't in the game's format, is empty, or has a number out of range.
+- Every arrival tries to save all of this run's bests, and "Bests not saved" goes once that works.
+  A file that can be read but not written is found out on arriving.
+- Bests aren't saved if the file's folder is missing, if there's neither `--bests` nor a home folder,
+  or if another game holds the file for 2 s.
+
+### Watching
+- The watched walk has its own pause, picked patch and page. On its flat shirt, time stops and space
+  does nothing.
+- Coming back from watching or from the list leaves my picked patch and page as they were.
