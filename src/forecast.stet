@@ -1,8 +1,10 @@
 // What will reach the player next if they hold still.
 import ./body { Part, is_hit }
 import ./clouds { Puff, is_over, puffs_met }
+import ./friends { Friend }
+import ./shirt { Shirt }
 import ./town { Thrower }
-import ./walk { Walk, have_landed }
+import ./walk { Walk, have_landed, land_all }
 
 pub data Forecast { beats: Int, puffs: List<Puff> }
 
@@ -63,6 +65,23 @@ pub fn bound_for(walk: Walk, part: Part) -> List<Puff> {
 
   next = next_clouds(walk) else return []
   next.puffs.filter(puff => puff.approach.reaches(part, walk.pose))
+}
+
+// Returns the friends who count now, but won't once the next clouds have landed.
+pub fn at_risk(walk: Walk) -> List<Friend> {
+  claim match next_clouds(walk) {
+    some(coming) => any landed: Shirt {
+      have_landed(coming.puffs, walk.pose, walk.shirt, landed) and every friend: Friend {
+        result.has(friend) == (walk.shirt.wears(friend) and not landed.wears(friend))
+      }
+    }
+    none => result.is_empty()
+  }
+
+  next = next_clouds(walk) else return []
+  var after = copy walk.shirt
+  land_all(edit after, next.puffs, walk.pose)
+  walk.shirt.friends_worn().filter(friend => not after.wears(friend))
 }
 
 // The game never calls this. Its claim proves that if you hold still, your shirt doesn't change

@@ -1,7 +1,6 @@
 import ./helpers { route_to_first_jet, route_to_second_jet, walked, winning_route }
 import ./hometown { hometown }
 import ./patch { Coat }
-import ./shirt { Shirt }
 import ./walk { Move }
 
 test "the start is safe" { expect next_clouds(Walk.new(hometown)) is none }
@@ -29,6 +28,8 @@ fn check_forecast(before: Walk) {
 
   walk.play(:wait)
   expect walk.shirt == promised_shirt(before)
+  expect at_risk(before)
+    == Friend.all.filter(friend => before.shirt.wears(friend) and not walk.shirt.wears(friend))
   for part in Part.all {
     promised = bound_for(before, part).filter_map(puff => {
       :powder(giver) = puff.load else return none

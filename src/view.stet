@@ -182,10 +182,13 @@ fn short_label(patch: Patch, coming: [Puff]) -> List<Run> {
 }
 
 fn friend_list(walk: Walk) {
+  at_risk = forecast.at_risk(walk)
   ui.column(
     () => for friend in Friend.all {
       kept = walk.shirt.parts_kept_by(friend).size
-      standing = if kept > 0 {
+      standing = if at_risk.has(friend) {
+        colored("! at risk", marigold)
+      } else if kept > 0 {
         colored("✓ {kept.with_noun("patch", "patches")}", white)
       } else if Part.all.any(part => walk.shirt.at(part).strength(friend) > 0) {
         colored("✗ covered", white)

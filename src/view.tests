@@ -288,10 +288,14 @@ test "on the way, the flat shirt says just who is still to catch" {
   expect top == ["So far, your shirt shows {score} of 8 friends.", verdict]
 }
 
+fn friends_in(screen: Str) -> List<Text> {
+  screen.lines()[14..22].map(line => Text(line.cut_text("██ ").1?.trim() else ""))
+}
+
 test "the list of friends counts each one's patches" {
   var game = Game.new()
   screen = game.press(winning_route[..93])
-  expect screen.lines()[14..22].map(line => line.cut_text("██ ").1?.trim() else "") == [
+  expect friends_in(screen) == [
     "Asha  ✓ 1 patch",
     "Bilal ✓ 1 patch",
     "Charu ✓ 1 patch",
@@ -367,6 +371,25 @@ test "a long list shows its latest colors, and counts the rest" {
 
 // The left side gets 20 coats of Asha's pink, and then 18 of Bilal's green.
 const long_wait = "p" + ">".repeat(6) + ".".repeat(134) + ">".repeat(10) + "xx" + ".".repeat(108)
+
+test "a friend is at risk if the next cloud would tie their last patches" {
+  var game = Game.new()
+  before = game.press(long_wait)
+  expect before.contains("beat 260") and not before.contains("at risk")
+  expect friends_in(game.press("......"))[..2] == ["Asha  ! at risk", "Bilal ✓ 3 patches"]
+
+  (keys, standing) = each(("x", "Asha  ✓ 3 patches"), ("......", "Asha  ✗ covered"))
+  after = game.press(keys)
+  expect friends_in(after)[0] == standing and not after.contains("at risk")
+}
+
+test "a friend is at risk if the coming water would cover them" {
+  var game = Game.new()
+  screen = game.press("p" + careless_route[..46] + ".......")
+  expect screen.contains("beat 53") and screen.contains("In 2 beats: Water")
+  expect friends_in(screen)[1..4] == ["Bilal ! at risk", "Charu ✓ 6 patches", "Dev   ✓ 2 patches"]
+  expect friends_in(game.press(".."))[1] == "Bilal ✗ covered"
+}
 
 // Reads the page that the flat shirt lists, however its rows are broken.
 fn entries_in(screen: Str) -> List<Text> {

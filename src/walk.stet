@@ -125,7 +125,7 @@ fn land(edit shirt: Shirt, puff: Puff, pose: Pose) {
   }
 }
 
-fn land_all(edit shirt: Shirt, puffs: [Puff], pose: Pose) {
+pub fn land_all(edit shirt: Shirt, puffs: [Puff], pose: Pose) {
   claim have_landed(puffs, pose, old shirt, shirt)
   claim every part: Part {
     (old shirt).at(part).coats.is_prefix_of(shirt.at(part).coats)
