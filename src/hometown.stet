@@ -1,7 +1,7 @@
 // The town that the game is played in.
 import ./body { Throw }
 import ./grid { Direction, Spot }
-import ./town { Load, Period, Thrower, Town }
+import ./town { District, Load, Period, Thrower, Town }
 
 // # is a house, T a tree, = a cart, @ the start and + grandmother's door. Letters are friends, and
 // digits are children with water.
@@ -38,7 +38,7 @@ fn thrower(
   Thrower { spot: marked(mark), load, heading, throw, spread, period }
 }
 
-pub const hometown = Town.new(plan, marked('@'), [
+const throwers: List<Thrower> = [
   thrower('A', :powder(:asha), :south, :full, spread: 2, period: 7),
   thrower('B', :powder(:bilal), :north, :full, spread: 3, period: 6),
   thrower('C', :powder(:charu), :west, :high, spread: 1, period: 8),
@@ -51,19 +51,16 @@ pub const hometown = Town.new(plan, marked('@'), [
   thrower('2', :water, :south, :lobbed, spread: 0, period: 1),
   thrower('3', :water, :north, :high, spread: 0, period: 1),
   thrower('4', :water, :south, :full, spread: 1, period: 9),
-])
+]
 
-// The stretches of the walk from west to east, each with the column where it begins.
-pub table District | from_x: Int | title: Str       | tip: Str {
-  home             | 0           | "Your street"    | "Head east. Turn to choose the side that Asha colors."
-  bazaar           | 13          | "The bazaar"     | "Behind a cart, only your top patch is open."
-  lane             | 24          | "Sweets Lane"    | "Charu throws high. Duck behind a cart to stay clean."
-  well             | 36          | "Well Square"    | "Little Dev throws low. Water makes colors run!"
-  crossroads       | 51          | "The crossroads" | "Two friends at once, on opposite sides."
-  arch             | 61          | "The old arch"   | "Duck the first jet. Pick a side for the second."
-  courtyard        | 70          | "Grandmother's"  | "Two more friends, and then the golden door."
-}
+const districts: List<District> = [
+  District(0, "Your street", "Head east. Turn to choose the side that Asha colors."),
+  District(13, "The bazaar", "Behind a cart, only your top patch is open."),
+  District(24, "Sweets Lane", "Charu throws high. Duck behind a cart to stay clean."),
+  District(36, "Well Square", "Little Dev throws low. Water makes colors run!"),
+  District(51, "The crossroads", "Two friends at once, on opposite sides."),
+  District(61, "The old arch", "Duck the first jet. Pick a side for the second."),
+  District(70, "Grandmother's", "Two more friends, and then the golden door."),
+]
 
-pub fn district_at(spot: Spot) -> District {
-  District.all.last_where(district => district.from_x <= spot.x) else panic("the town begins at 0")
-}
+pub const hometown = Town.new(plan, marked('@'), throwers, districts)

@@ -58,6 +58,7 @@ test "the first jet at the old arch can be avoided, but only by ducking" {
 test "no route, pose or timing avoids the second jet" { expect not can_avoid('3', may_duck: true) }
 
 test "each thrower stands in the district whose tip is about them" {
-  expect "ABCD1EF23GH4".bytes.map(mark => district_at(marked(mark)).name).join(" ")
-    == "home bazaar lane well well crossroads crossroads arch arch courtyard courtyard courtyard"
+  expect "ABCD1EF23GH4".bytes.map(mark => hometown.district_at(marked(mark)).title).join(", ")
+    == "Your street, The bazaar, Sweets Lane, Well Square, Well Square, The crossroads, "
+      + "The crossroads, The old arch, The old arch, Grandmother's, Grandmother's, Grandmother's"
 }

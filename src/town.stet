@@ -26,7 +26,20 @@ pub data Thrower {
   period: Period,
 }
 
-pub data Town { rows: List<List<Tile>>, throwers: List<Thrower>, start: Spot }
+// A named stretch of the walk, which begins at the column `from_x`.
+pub data District { from_x: Int, title: Text, tip: Text }
+
+pub fn District.new(from_x: Int, title: Str, tip: Str) -> District {
+  District { from_x, title, tip }
+}
+
+// The districts go from west to east.
+pub data Town {
+  rows: List<List<Tile>>,
+  throwers: List<Thrower>,
+  start: Spot,
+  districts: List<District>,
+}
 
 table tile_for(mark: u8) -> Tile {
   '#'  => :house
@@ -36,8 +49,17 @@ table tile_for(mark: u8) -> Tile {
   else => :street
 }
 
-pub fn Town.new(plan: [Str], start: Spot, take throwers: List<Thrower>) -> Town {
-  Town { rows: plan.map(row => row.bytes.map(mark => tile_for(mark))), throwers, start }
+pub fn Town.new(
+  plan: [Str],
+  start: Spot,
+  take throwers: List<Thrower>,
+  take districts: List<District> = [],
+) -> Town {
+  Town { rows: plan.map(row => row.bytes.map(mark => tile_for(mark))), throwers, start, districts }
+}
+
+pub fn Town.district_at(self, spot: Spot) -> read District {
+  @districts.last_where(district => district.from_x <= spot.x) else panic("the town begins at 0")
 }
 
 // Beyond the plan, it's all houses.

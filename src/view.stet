@@ -8,7 +8,6 @@ import ./commentary
 import ./flat_view
 import ./forecast
 import ./friends { Friend }
-import ./hometown { district_at }
 import ./palette { backdrop, colored, gray, marigold, white }
 import ./patch { Patch }
 import ./shirt_view { Cut }
@@ -87,7 +86,7 @@ fn welcome(edit app: App) {
 }
 
 fn street(edit app: App) {
-  district = district_at(app.walk.spot)
+  district = app.walk.town.district_at(app.walk.spot)
   ui.row(padding: (1, 0), () => {
     ui.styled_text(
       [colored("{district.title}  ", marigold), colored(district.tip, white)],
