@@ -1,4 +1,7 @@
-import ./town { Town }
+import ./body { Pose }
+import ./clouds { puff_at }
+import ./grid { Direction, Spot }
+import ./town { Thrower, Town }
 import ./walk { Move, Walk }
 
 // Tests write a route with a character for each move.
@@ -33,3 +36,33 @@ pub const route_to_second_jet = route_to_first_jet + ">>>"
 // A way that never turns or ducks.
 pub const careless_route =
   "^>>>>>>>>>>>>>>>>>>>>>>>v>>>>>>>>v>>>>>>>>>>>>>>>^>>>>>>>>>" + "^>>>>>>>>>>>>>>>^>>>>>>>v>>>>v>"
+
+// Whether there's a beat and a way to face on which this jet misses someone on a square.
+fn can_miss(town: Town, jet: Thrower, spot: Spot, is_ducking: Bool) -> Bool {
+  for beat in 0..jet.period {
+    puff = puff_at(town, jet, spot, beat) else return true
+    for facing in Direction.all {
+      if puff.approach.parts_reached(Pose { facing, is_ducking }).is_empty() { return true }
+    }
+  }
+
+  false
+}
+
+// Searches for a way to the door over the squares where a jet can miss. It lets the player pick
+// their beat and their pose afresh on each square, so if it finds no way, there's none.
+pub fn can_avoid(town: Town, jet: Thrower, may_duck: Bool) -> Bool {
+  var seen = Set<Spot>(), waiting: List<Spot> = [town.start]
+  while waiting.pop() is some(spot) {
+    if seen.has(spot) or not town.is_free(spot) { continue }
+    seen.add(spot)
+    if not (can_miss(town, jet, spot, false) or (may_duck and can_miss(town, jet, spot, true))) {
+      continue
+    }
+
+    if town.tile(spot) is :door { return true }
+    for direction in Direction.all { waiting.push(spot.toward(direction)) }
+  }
+
+  false
+}

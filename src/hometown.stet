@@ -1,7 +1,7 @@
 // The town that the game is played in.
 import ./body { Throw }
 import ./grid { Direction, Spot }
-import ./town { District, Load, Period, Thrower, Town }
+import ./town { District, Load, Period, Thrower, Town, find_mark }
 
 // # is a house, T a tree, = a cart, @ the start and + grandmother's door. Letters are friends, and
 // digits are children with water.
@@ -19,13 +19,7 @@ const plan = [
   "#######################################################################################",
 ]
 
-fn marked(mark: u8) -> Spot {
-  for y, row in plan {
-    if row.find(mark) is some(x) { return Spot { x, y } }
-  }
-
-  panic("every mark is in the plan")
-}
+fn marked(mark: u8) -> Spot { find_mark(plan, mark) }
 
 fn thrower(
   mark: u8,

@@ -1,7 +1,5 @@
-import ./body { Pose }
-import ./clouds { puff_at }
 import ./friends { Friend }
-import ./helpers { careless_route, walked, winning_route }
+import ./helpers { can_avoid, careless_route, walked, winning_route }
 
 test "it's possible to arrive wearing every friend's color" {
   walk = walked(hometown, winning_route)
@@ -22,40 +20,18 @@ test "each friend throws once, in alphabetical order, and water comes last" {
   expect loads[friends.size..].all(load => load is :water)
 }
 
-// Whether there's a beat and a way to face on which this jet misses someone on a square.
-fn can_miss(jet: Thrower, spot: Spot, is_ducking: Bool) -> Bool {
-  for beat in 0..jet.period {
-    puff = puff_at(hometown, jet, spot, beat) else return true
-    for facing in Direction.all {
-      if puff.approach.parts_reached(Pose { facing, is_ducking }).is_empty() { return true }
-    }
-  }
-
-  false
-}
-
-// Searches for a way to the door over the squares where a jet can miss. It lets the player pick
-// their beat and their pose afresh on each square, so if it finds no way, there's none.
-fn can_avoid(mark: u8, may_duck: Bool) -> Bool {
-  jet = hometown.throwers.first_where(each => each.spot == marked(mark)) else panic("no such jet")
-  var seen = Set<Spot>(), waiting: List<Spot> = [hometown.start]
-  while waiting.pop() is some(spot) {
-    if seen.has(spot) or not hometown.is_free(spot) { continue }
-    seen.add(spot)
-    if not (can_miss(jet, spot, false) or (may_duck and can_miss(jet, spot, true))) { continue }
-    if hometown.tile(spot) is :door { return true }
-    for direction in Direction.all { waiting.push(spot.toward(direction)) }
-  }
-
-  false
+fn jet(mark: u8) -> Thrower {
+  hometown.throwers.first_where(each => each.spot == marked(mark)) else panic("no such jet")
 }
 
 test "the first jet at the old arch can be avoided, but only by ducking" {
-  expect can_avoid('2', may_duck: true)
-  expect not can_avoid('2', may_duck: false)
+  expect can_avoid(hometown, jet('2'), may_duck: true)
+  expect not can_avoid(hometown, jet('2'), may_duck: false)
 }
 
-test "no route, pose or timing avoids the second jet" { expect not can_avoid('3', may_duck: true) }
+test "no route, pose or timing avoids the second jet" {
+  expect not can_avoid(hometown, jet('3'), may_duck: true)
+}
 
 test "each thrower stands in the district whose tip is about them" {
   expect "ABCD1EF23GH4".bytes.map(mark => hometown.district_at(marked(mark)).title).join(", ")

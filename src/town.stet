@@ -49,6 +49,14 @@ table tile_for(mark: u8) -> Tile {
   else => :street
 }
 
+pub fn find_mark(plan: [Str], mark: u8) -> Spot {
+  for y, row in plan {
+    if row.find(mark) is some(x) { return Spot { x, y } }
+  }
+
+  panic("every mark is in the plan")
+}
+
 pub fn Town.new(
   plan: [Str],
   start: Spot,

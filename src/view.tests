@@ -6,6 +6,7 @@ import ./helpers { careless_route, route_to_second_jet, walked, winning_route }
 import ./hometown { hometown }
 import ./shirt { Shirt }
 import ./town { Load, Thrower, Town }
+import ./towns
 
 type Game { app: App, session: ui.Session }
 
@@ -226,11 +227,11 @@ test "however much color is on the shirt, every label can be read whole" (stains
 }
 
 // The test above relies on this, since a label has room to mark just one cloud.
-test "no square in town is reached by two throwers' clouds from the same side" {
-  for y, row in hometown.rows {
+test "no square in any town is reached by two throwers' clouds from the same side" {
+  town = towns.numbered(each(1..=40))
+  for y, row in town.rows {
     for x in 0..row.size {
-      throwers =
-        hometown.throwers.filter(each => drift_to(hometown, each, Spot { x, y }) is not none)
+      throwers = town.throwers.filter(each => drift_to(town, each, Spot { x, y }) is not none)
       expect Set.of(throwers.map(each => each.heading)).size == throwers.size
     }
   }

@@ -1,0 +1,155 @@
+// These try every town, and go by the town as it's played, and not by the stretches that made it.
+import ./body { Approach, Pose }
+import ./clouds { drift_to, puff_at, puff_met }
+import ./friends { Friend }
+import ./grid { Direction, Spot }
+import ./helpers { can_avoid }
+import ./town { Load, Thrower }
+
+fn each_new_town() -> Town { numbered(each(2..=40)) }
+
+// Returns how this thrower's clouds meet you, on each square where they can.
+fn approaches(town: Town, thrower: Thrower) -> List<Approach> {
+  var found = List<Approach>()
+  for y, row in town.rows {
+    for x in 0..row.size {
+      spot = Spot { x, y }
+      distance = drift_to(town, thrower, spot) else continue
+      puff = puff_at(town, thrower, spot, distance) else panic("a cloud is thrown on beat 0")
+      if town.is_free(spot) { found.push(puff.approach) }
+    }
+  }
+
+  found
+}
+
+fn can_hit(approach: Approach, is_ducking: Bool) -> Bool {
+  Direction.all.any(facing => not approach.parts_reached(Pose { facing, is_ducking }).is_empty())
+}
+
+// Somewhere, a cart hides someone who ducks from a cloud that would otherwise hit them.
+fn has_shelter_from(town: Town, thrower: Thrower) -> Bool {
+  approaches(town, thrower).any(approach => {
+    not can_hit(approach, true) and can_hit(Approach { ..approach, is_over_cart: false }, true)
+  })
+}
+
+// Spreads out from the start, a step at a time.
+fn fewest_steps(town: Town) -> Int {
+  var seen = Set.of([town.start]), edge: List<Spot> = [town.start], steps = 0
+  while not edge.any(spot => town.tile(spot) is :door) {
+    around = edge.flat_map(spot => Direction.all.map(direction => spot.toward(direction)))
+    edge = Set.of(around).keys().filter(spot => town.is_free(spot) and not seen.has(spot))
+    expect not edge.is_empty()
+    seen.extend(edge)
+    steps += 1
+  }
+
+  steps
+}
+
+fn friends_from_west(town: Town) -> List<Thrower> {
+  town.throwers.filter(each => each.load is :powder(_)).sorted_by(each => each.spot.x)
+}
+
+test "town 1 is the hometown" { expect numbered(1) == hometown }
+
+test "no two towns share their streets, or their order of friends from west to east" {
+  towns = List.filled_by(40, index => numbered(index + 1))
+  expect Set.of(towns.map(town => town.rows)).size == 40
+  expect Set.of(towns.map(town => town.districts.map(district => district.title))).size == 40
+
+  // In town 1, Esha and Farid are level, so neither order of them may come again.
+  var orders = towns.map(town => friends_from_west(town).map(each => each.load))
+  orders.push(copy orders[0])
+  orders[40].swap(4, 5)
+  expect Set.of(orders).size == 41
+  expect towns[1..].all(town => Set.of(friends_from_west(town).map(each => each.spot.x)).size == 8)
+}
+
+test "a new town has each friend once, in the order that clouds land, and four throw the same way" {
+  town = each_new_town()
+  friends = town.throwers[..8]
+  expect friends.map(each => each.load)
+    == Friend.all.sorted_by(friend => friend.title).map(friend => Load.powder(friend))
+  expect town.throwers[8..].all(each => each.load is :water)
+  expect friends.any(one => friends.count(other => other.heading == one.heading) >= 4)
+}
+
+test "a new town has shelter, and two children with water, one of whom can't be avoided" {
+  town = each_new_town()
+  children = town.throwers.filter(each => each.load is :water)
+  expect children.size >= 2 and children.any(child => not can_avoid(town, child, may_duck: true))
+  expect town.throwers.any(thrower => has_shelter_from(town, thrower))
+}
+
+test "a new town's door is 60 to 110 steps from the start" {
+  expect 60 <= fewest_steps(each_new_town()) <= 110
+}
+
+// Reads a tip as a player would, and checks it against the people who stand in its district.
+fn is_true(tip: Str, town: Town, people: [Thrower], from_x: Int) -> Bool {
+  match tip.replace(",", "").replace(".", "").words().list() {
+    ["Head", "east", ..] => town.throwers.all(each => each.spot.x > town.start.x)
+    ["No", "one", "else", ..] => town.throwers.all(each => each.spot.x < from_x)
+    [name, "is", "the", "last", ..] => friends_from_west(town).last() == named(name, people)
+    ["Duck", "behind", .., name] => has_shelter_from(town, named(name, people))
+    ["Duck", "and", "the", "water", ..] =>
+      approaches(town, only_child(people)).all(approach => not can_hit(approach, true))
+    ["There's", "no", "avoiding", ..] => not can_avoid(town, only_child(people), may_duck: true)
+    ["Water", "comes", "every", period, "beats", "You", "can", "stay", "dry"] =>
+      period.to_int() == only_child(people).period and can_pass_dry(town, only_child(people))
+    [one, "and", other, "throw", "the", "same", "way"] =>
+      named(one, people).heading == named(other, people).heading
+    [one, "and", other, "throw", "opposite", "ways"] =>
+      named(one, people).heading == named(other, people).heading.opposite()
+    [one, "throws", way, "and", other, "throws", other_way] =>
+      named(one, people).heading.name == way and named(other, people).heading.name == other_way
+    [name, verb, height, .., "every", period, "beats"] => {
+      throw = if verb == "lobs" { "lobbed" } else if height == "neck" { "full" } else { height }
+      named(name, people).throw.name == throw and period.to_int() == named(name, people).period
+    }
+    else => false
+  }
+}
+
+fn named(name: Str, people: [Thrower]) -> Thrower {
+  people.first_where(each => each.load is :powder(friend) and friend.title == name)
+    else panic("{name} isn't here")
+}
+
+fn only_child(people: [Thrower]) -> Thrower {
+  expect people.size == 1 and people[0].load is :water
+  people[0]
+}
+
+// Searches every walk to the door, beat by beat, for one that never meets this child's water.
+fn can_pass_dry(town: Town, child: Thrower) -> Bool {
+  var seen = Set<(Spot, Int)>(), waiting: List<(Spot, Int)> = [(town.start, 0)]
+  while waiting.pop() is some((from, beat)) {
+    if town.tile(from) is :door { return true }
+    for to in Direction.all.map(direction => from.toward(direction)) + [from] {
+      next = (to, (beat + 1) % child.period)
+      if seen.has(next) or not town.is_free(to) { continue }
+      if puff_met(town, child, from, to, beat + 1) is not none { continue }
+      seen.add(next)
+      waiting.push(next)
+    }
+  }
+
+  false
+}
+
+test "every tip in a new town is true where it's shown" {
+  town = each_new_town()
+  for district in town.districts {
+    people = town.throwers.filter(each => town.district_at(each.spot) == district)
+    expect is_true(district.tip, town, people, district.from_x)
+  }
+}
+
+test "every tip fits beside its title and a beat of five digits" {
+  for district in numbered(each(1..=40)).districts {
+    expect " {district.title}  {district.tip} beat 99999 ".size <= 80
+  }
+}
