@@ -2,22 +2,7 @@ import ./body { Pose }
 import ./clouds { puff_at }
 import ./grid { Direction, Spot }
 import ./town { Thrower, Town }
-import ./walk { Move, Walk }
-
-// Tests write a route with a character for each move.
-pub fn move_for(mark: u8) -> Move {
-  match mark {
-    '^' => :step(:north)
-    '>' => :step(:east)
-    'v' => :step(:south)
-    '<' => :step(:west)
-    'z' => :turn_left
-    'x' => :turn_right
-    'c' => :duck_or_stand
-    '.' => :wait
-    else => panic("that isn't a move")
-  }
-}
+import ./walk { Walk, move_for }
 
 pub fn walked(town: Town, route: Str) -> Walk {
   var walk = Walk.new(town)

@@ -58,3 +58,6 @@ const districts: List<District> = [
 ]
 
 pub const hometown = Town.new(plan, marked('@'), throwers, districts)
+
+pub const par_route = ">>>>>>>>>>>>>>>^>>>>>>>>>v>>>>>>>x>^>>>>>>>>>>>>>>>>>>>>"
+  + "v>>>>>>>>>^z>>>>>>>>>>^>>xc>>>v>>>>>v>"

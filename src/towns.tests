@@ -5,6 +5,7 @@ import ./friends { Friend }
 import ./grid { Direction, Spot }
 import ./helpers { can_avoid }
 import ./town { Load, Thrower }
+import ./walk { Walk }
 
 fn each_new_town() -> Town { numbered(each(2..=40)) }
 
@@ -52,7 +53,7 @@ fn friends_from_west(town: Town) -> List<Thrower> {
   town.throwers.filter(each => each.load is :powder(_)).sorted_by(each => each.spot.x)
 }
 
-test "town 1 is the hometown" { expect numbered(1) == hometown }
+test "town 1 is the hometown, and its par is 94" { expect numbered(1) == hometown and par(1) == 94 }
 
 test "no two towns share their streets, or their order of friends from west to east" {
   towns = List.filled_by(40, index => numbered(index + 1))
@@ -85,6 +86,23 @@ test "a new town has shelter, and two children with water, one of whom can't be 
 
 test "a new town's door is 60 to 110 steps from the start" {
   expect 60 <= fewest_steps(each_new_town()) <= 110
+}
+
+test "every par walk turns, and arrives with all eight on its last move and no sooner" {
+  number = each(1..=40)
+  var walk = Walk.new(numbered(number))
+  for move in par_walk(number) {
+    expect not walk.has_arrived()
+    walk.play(move)
+  }
+
+  expect walk.has_arrived() and walk.shirt.friends_worn().size == 8 and walk.beat == par(number)
+  expect par_walk(number).any(move => move is :turn_left | :turn_right)
+}
+
+test "par is at most one and a half times the fewest steps to the door" {
+  number = each(1..=40)
+  expect 2 * par(number) <= 3 * fewest_steps(numbered(number))
 }
 
 // Reads a tip as a player would, and checks it against the people who stand in its district.

@@ -10,6 +10,21 @@ import ./town { Thrower, Town }
 // Each of these takes one beat.
 pub type Move = step(Direction) | turn_left | turn_right | duck_or_stand | wait
 
+// A route has a character for each move.
+pub fn move_for(mark: u8) -> Move {
+  match mark {
+    '^' => :step(:north)
+    '>' => :step(:east)
+    'v' => :step(:south)
+    '<' => :step(:west)
+    'z' => :turn_left
+    'x' => :turn_right
+    'c' => :duck_or_stand
+    '.' => :wait
+    else => panic("that isn't a move")
+  }
+}
+
 pub type Walk {
   pub readonly town: Town,
   pub readonly spot: Spot,
