@@ -1,64 +1,13 @@
 // The state of the interface, and what the player can do to it.
-import ./body { Part, Side }
-import ./commentary
-import ./grid { Direction }
-import ./hometown { hometown }
-import ./pages { has_page }
-import ./walk { Move, Walk }
+import ./outing { Outing }
+import ./towns { TownNumber }
 
-pub type Screen = welcome | street | flat_shirt
+pub data App { own: Outing }
 
-pub data App {
-  walk: Walk,
-  screen: Screen = :welcome,
-  selected: Part = :chest,
-  // Which page of the selected patch's list the flat shirt shows. The latest is 0.
-  pages_back: Int = 0,
-  // Whether the clouds hold still between moves, or drift on by themselves.
-  is_step_by_step: Bool = false,
-  news: Text = "",
+pub fn App.new(town: TownNumber) -> App {
+  App { own: Outing(town, :welcome, is_step_by_step: false) }
 }
 
-pub fn App.new() -> App { App { walk: Walk.new(hometown) } }
-
-pub fn App.play(edit self, move: Move) {
-  before = copy @walk
-  @walk.play(move)
-  if commentary.news(before, @walk) is some(news) { @news = news }
-  if @walk.has_arrived() { @lay_shirt_flat() }
-}
-
-pub fn App.lay_shirt_flat(edit self) {
-  claim identical(self, App { ..old self, screen: :flat_shirt, pages_back: 0 })
-
-  @screen = :flat_shirt
-  @pages_back = 0
-}
-
-// Sideways, the selection goes around the shirt. To an onlooker's right is counterclockwise.
-pub fn App.select_toward(edit self, direction: Direction) {
-  claim identical(@walk, old @walk)
-  claim @pages_back == if @selected == old @selected { old @pages_back } else { 0 }
-
-  side = Side.all[(Int(@selected.side) - direction.east_by).floor_mod(Side.all.size)]
-  height = @selected.height - direction.south_by
-  if Part.all.first_where(part => part.side == side and part.height == height) is some(next) {
-    @selected = next
-    @pages_back = 0
-  }
-}
-
-// Does nothing if there's no such page.
-pub fn App.go_to_page(edit self, pages_back: Int) {
-  claim if has_page(@walk.shirt.at(@selected).coats, pages_back) {
-    identical(self, App { ..old self, pages_back })
-  } else {
-    identical(self, old self)
-  }
-
-  if has_page(@walk.shirt.at(@selected).coats, pages_back) { @pages_back = pages_back }
-}
-
-pub fn App.start_over(edit self) {
-  self = App { walk: Walk.new(hometown), screen: :street, is_step_by_step: @is_step_by_step }
+pub fn App.start_walk(edit self, town: TownNumber) {
+  @own = Outing(town, :street, @own.is_step_by_step)
 }

@@ -3,6 +3,7 @@ import ./body { Pose }
 import ./clouds { Puff, puffs_met }
 import ./forecast { next_clouds }
 import ./town { Load }
+import ./towns { TownNumber }
 import ./walk { Walk }
 
 // As in "a, b and c".
@@ -10,6 +11,8 @@ pub fn listed(items: [Str]) -> Text {
   if items.size < 2 { return items.join("") }
   "{items[..items.size - 1].join(", ")} and {items[items.size - 1]}"
 }
+
+pub fn town_and_par(number: TownNumber) -> Text { "Town {number}, par {towns.par(number)}" }
 
 fn name_of(load: Load) -> Text {
   match load {

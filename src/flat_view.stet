@@ -2,8 +2,9 @@
 import extra/term_ui as ui
 import extra/tui { Run }
 import ./body { Part }
-import ./commentary { listed }
+import ./commentary { listed, town_and_par }
 import ./friends { Friend }
+import ./outing { Outing }
 import ./pages { Page, page_of }
 import ./palette { backdrop, colored, gray, marigold, plum, white }
 import ./patch { Patch }
@@ -15,11 +16,13 @@ import ./walk { Walk }
 const text_columns = 80
 const text_rows = 6
 
-pub fn show(walk: Walk, selected: Part, pages_back: Int) {
+pub fn show(outing: Outing) {
+  Outing { town_number, walk, selected, pages_back, .. } = outing
   patch = walk.shirt.at(selected)
   rows = totals(patch) + history(selected, page_of(patch.coats, pages_back))
 
-  ui.label(headline(walk), style: marigold.on(backdrop, bold: true), align: :center)
+  headline = "{town_and_par(town_number)}. {progress(walk)}"
+  ui.label(headline, style: marigold.on(backdrop, bold: true), align: :center)
   ui.label(verdict(walk), align: :center)
   if rows.size < text_rows { ui.label("") }
   ui.canvas(height: :fixed(Cut.large.size().1), (edit frame) => {
@@ -35,10 +38,10 @@ pub fn show(walk: Walk, selected: Part, pages_back: Int) {
   for row in rows { ui.styled_text(row, wraps: false) }
 }
 
-fn headline(walk: Walk) -> Text {
+fn progress(walk: Walk) -> Text {
   score = "{walk.shirt.friends_worn().size} of {Friend.all.size} friends"
   if not walk.has_arrived() { return "So far, your shirt shows {score}." }
-  "You reach Grandmother's in {walk.beat} beats, and your shirt shows {score}."
+  "Arrived: {score} in {walk.beat} beats."
 }
 
 fn verdict(walk: Walk) -> Text {

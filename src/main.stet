@@ -7,10 +7,15 @@ import screen_io { ScreenIo }
 import terminal
 import extra/term_ui as ui
 import ./app { App }
+import ./towns { TownNumber }
 import ./view
 
 // Cross town during Holi, and arrive wearing a patch of every friend's color.
-data Options is cli.Cli {}
+data Options {
+  town: TownNumber = 1,  // begin in town N
+}
+
+Options is cli.Cli { town as "--town N" }
 
 // How long the program has to finish after a signal such as SIGTERM.
 const time_to_stop = 5s
@@ -31,8 +36,8 @@ fn run_on_screen(edit app: App) -> ui.Ending {
 }
 
 fn main() -> u8 {
-  _ = cli.read<Options>("holi") catch e { return cli.report(e) }
-  var app = App.new()
+  options = cli.read<Options>("holi") catch e { return cli.report(e) }
+  var app = App.new(options.town)
   ending = run_on_screen(edit app) catch e {
     return io.report(1, "holi: can't use the terminal: {e}")
   }

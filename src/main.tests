@@ -42,3 +42,18 @@ test "it says so if there's no terminal" {
   Terminal.attached = false
   expect main() == 1 and Log.lines.any(line => line.contains("can't use the terminal"))
 }
+
+test "the game begins in town 1, or the one that --town gives" {
+  run_as_written()
+  (arguments, sign) = each(("", "Town 1, par 94"), ("--town 40", "Town 40, par 115"))
+  Env.arguments = arguments.words().map(word => Text(word))
+  Stdin.after(1s, "\r")
+  Stdin.after(2s, "q")
+  expect main() == 0 and Stdout.out.contains(sign)
+}
+
+test "any other town is refused with status 2, before the screen is taken over" {
+  Env.arguments = ["--town", each("0", "41", "two", "-1", "1.5", "", "99999999999999999999")]
+  expect main() == 2 and Stdout.out.is_empty()
+  expect Log.lines.any(line => line.contains("--town"))
+}

@@ -8,6 +8,7 @@ import ./commentary
 import ./flat_view
 import ./forecast
 import ./friends { Friend }
+import ./outing { Outing }
 import ./palette { backdrop, colored, gray, marigold, white }
 import ./patch { Patch }
 import ./shirt_view { Cut }
@@ -43,7 +44,7 @@ pub fn show(edit app: App) {
     }
 
     margins = ((columns - min_columns) / 2, (rows - min_rows) / 2)
-    ui.column(height: :fill, padding: margins, () => match app.screen {
+    ui.column(height: :fill, padding: margins, () => match app.own.screen {
       :welcome => welcome(edit app)
       :street => street(edit app)
       :flat_shirt => flat_shirt(edit app)
@@ -82,75 +83,83 @@ fn welcome(edit app: App) {
 
   ui.spacer()
   key_line("enter set out  q quit")
-  if is_pressed(:enter) or is_pressed(:char(' ')) { app.screen = :street }
+  if is_pressed(:enter) or is_pressed(:char(' ')) { app.own.screen = :street }
 }
 
-fn street(edit app: App) {
-  district = app.walk.town.district_at(app.walk.spot)
+fn draw_street(outing: Outing) {
+  district = outing.walk.town.district_at(outing.walk.spot)
   ui.row(padding: (1, 0), () => {
     ui.styled_text(
       [colored("{district.title}  ", marigold), colored(district.tip, white)],
       wraps: false,
     )
     ui.spacer()
-    ui.label("beat {app.walk.beat}", style: gray.on(backdrop))
+    ui.label("beat {outing.walk.beat}", style: gray.on(backdrop))
   })
 
-  ui.canvas(
-    height: :fixed(app.walk.town.rows.size),
-    (edit frame) => street_view.draw(edit frame, app.walk),
-  )
-  ui.label(app.news, style: marigold.on(backdrop), align: :center)
-  ui.label(commentary.coming(app.walk), align: :center)
+  ui.canvas(height: :fixed(outing.walk.town.rows.size), (edit frame) => {
+    street_view.draw(edit frame, outing.walk)
+
+    // A town's top row is all roofs, so a sign there hides nothing that matters.
+    frame.put(0, 0, " {commentary.town_and_par(outing.town_number)} ", white.on(backdrop))
+  })
+
+  ui.label(outing.news, style: marigold.on(backdrop), align: :center)
+  ui.label(commentary.coming(outing.walk), align: :center)
   ui.row(gap: 2, padding: (1, 0), () => {
     (columns, rows) = Cut.small.size()
     ui.canvas(width: :fixed(columns), height: :fixed(rows), (edit frame) => {
-      shirt_view.draw(edit frame, app.walk.shirt, :small, part => {
-        short_label(app.walk.shirt.at(part), forecast.bound_for(app.walk, part))
+      shirt_view.draw(edit frame, outing.walk.shirt, :small, part => {
+        short_label(outing.walk.shirt.at(part), forecast.bound_for(outing.walk, part))
       })
     })
 
     ui.column(width: :fill, () => {
-      friend_list(app.walk)
-      if app.is_step_by_step {
+      friend_list(outing.walk)
+      if outing.is_step_by_step {
         ui.label("Paused", style: backdrop.on(marigold, bold: true), align: :center)
       }
     })
   })
+}
 
+fn street(edit app: App) {
+  draw_street(app.own)
   ui.spacer()
-  pace = if app.is_step_by_step { "unpause" } else { "pause" }
+  pace = if app.own.is_step_by_step { "unpause" } else { "pause" }
   key_line("arrows step  z x turn  c duck  space wait  p {pace}  tab shirt  q quit")
 
   for (key, move) in move_keys {
-    if is_pressed(key) { app.play(move) }
+    if is_pressed(key) { app.own.play(move) }
   }
 
-  if is_pressed(:tab) { app.lay_shirt_flat() }
-  if is_pressed(:char('p')) { app.is_step_by_step = not app.is_step_by_step }
+  if is_pressed(:tab) { app.own.lay_shirt_flat() }
+  if is_pressed(:char('p')) { app.own.is_step_by_step = not app.own.is_step_by_step }
 
   // The timer is named after the beat, so every move starts it again.
-  if not app.is_step_by_step and ui.after("beat {app.walk.beat}", idle_beat) { app.play(:wait) }
+  if not app.own.is_step_by_step and ui.after("beat {app.own.walk.beat}", idle_beat) {
+    app.own.play(:wait)
+  }
 }
 
 fn flat_shirt(edit app: App) {
   // Only starting over changes the walk, or the shirt that's part of it.
-  claim if App.start_over never called { identical(app.walk, old app.walk) }
+  claim if App.start_walk never called { identical(app.own.walk, old app.own.walk) }
 
-  flat_view.show(app.walk, app.selected, app.pages_back)
+  flat_view.show(app.own)
   ui.spacer()
-  can_go_on = not app.walk.has_arrived()
+  can_go_on = not app.own.walk.has_arrived()
   way_back = if can_go_on { "tab walk on  " } else { "" }
   key_line("arrows pick a patch  z x page  {way_back}r start over  q quit")
 
   for (key, move) in move_keys {
-    if move is :step(direction) and is_pressed(key) { app.select_toward(direction) }
+    if move is :step(direction) and is_pressed(key) { app.own.select_toward(direction) }
   }
 
-  if is_pressed(:char('z')) { app.go_to_page(app.pages_back + 1) }
-  if is_pressed(:char('x')) { app.go_to_page(app.pages_back - 1) }
-  if can_go_on and is_pressed(:tab) { app.screen = :street }
-  if is_pressed(:char('r')) { app.start_over() }
+  if is_pressed(:char('z')) { app.own.go_to_page(app.own.pages_back + 1) }
+  if is_pressed(:char('x')) { app.own.go_to_page(app.own.pages_back - 1) }
+  if can_go_on and is_pressed(:tab) { app.own.screen = :street }
+  if is_pressed(:char('r')) { app.start_walk(app.own.town_number) }
 }
 
 // With more than three digits, one patch's label would be written over the next one's.

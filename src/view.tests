@@ -11,7 +11,7 @@ import ./towns
 type Game { app: App, session: ui.Session }
 
 fn Game.new() -> Game {
-  var game = Game { app: App.new(), session: ui.Session.new((80, 24)) }
+  var game = Game { app: App.new(1), session: ui.Session.new((80, 24)) }
   expect game.screen().contains("S H I R T")
   _ = game.press("\r")
   game
@@ -47,14 +47,14 @@ test "each key makes its move, and the player is drawn in their pose" {
   expect game.screen().contains("@→") and game.screen().contains("A↓")
   expect game.press(">>^^v<zzxc.").contains("_↑")
   walk = walked(hometown, ">>^^v<zzxc.")
-  expect game.app.walk == walk
+  expect game.app.own.walk == walk
 }
 
 test "with Caps Lock on, each letter does just what it does without" {
   way_there = each("", "\r>>>>", "\r>>>>\t", "\r" + careless_route)
   letter = "{Char(u8(each(0..26) + 'a'))}"
   outcomes = [letter, letter.upper_ascii()].map(key => {
-    var game = Game { app: App.new(), session: ui.Session.new((80, 24)) }
+    var game = Game { app: App.new(1), session: ui.Session.new((80, 24)) }
     _ = game.press(way_there)
     game.session.send_keys(key)
     (game.screen(), game.app, game.session.has_quit())
@@ -67,34 +67,34 @@ test "the clouds drift on while you hesitate, and a move gives you a full beat a
   var game = Game.new()
   game.idle(600ms)
   game.idle(600ms)
-  expect game.app.walk.beat == 2
+  expect game.app.own.walk.beat == 2
   game.idle(500ms)
   _ = game.press(">")
   game.idle(500ms)
-  expect game.app.walk.beat == 3
+  expect game.app.own.walk.beat == 3
 }
 
 test "paused, the clouds move only when you do" {
   var game = Game.new()
   _ = game.press("p>")
   game.idle(1m)
-  expect game.app.walk.beat == 1
+  expect game.app.own.walk.beat == 1
 }
 
 test "unpaused again, a beat passes after 0.6 s and no sooner" {
   var game = Game.new()
   _ = game.press("p>p")
   game.idle(599ms)
-  expect game.app.walk.beat == 1
+  expect game.app.own.walk.beat == 1
   game.idle(1ms)
-  expect game.app.walk.beat == 2
+  expect game.app.own.walk.beat == 2
 }
 
 test "starting over leaves a paused game paused" {
   var game = Game.new()
   _ = game.press("p>\tr")
   game.idle(1m)
-  expect game.app.walk.beat == 0
+  expect game.app.own.walk.beat == 0
 }
 
 test "a paused game says so on a bright banner, which hides nothing" {
@@ -121,10 +121,10 @@ test "with Caps Lock on, you can turn, duck, pause, start over and quit" {
 }
 
 test "time stops on the welcome screen" {
-  var game = Game { app: App.new(), session: ui.Session.new((80, 24)) }
+  var game = Game { app: App.new(1), session: ui.Session.new((80, 24)) }
   _ = game.press(">")
   game.idle(1m)
-  expect game.app.walk == Walk.new(hometown)
+  expect game.app.own.walk == Walk.new(hometown)
 }
 
 test "nothing happens while the terminal is too small to show it" {
@@ -134,7 +134,7 @@ test "nothing happens while the terminal is too small to show it" {
   _ = game.press(">")
   game.idle(1m)
   _ = game.press(each("q", "Q"))
-  expect game.app.walk.beat == 0 and game.session.has_quit()
+  expect game.app.own.walk.beat == 0 and game.session.has_quit()
 }
 
 test "a color that's caught shows on the shirt and in the list of friends" {
@@ -188,7 +188,7 @@ test "a shirt that's left in the courtyard for twelve minutes still marks the co
   // Gauri, Hari and the water all reach this square.
   route = "^>>>>>>>>>>>>>>>>>>>>>>>>v>>>>>>>^>>>>>>>>>>>>>>>>>>>>^>>>>>>v>>>>>>>>>>>>^>>>>>>>>v"
   var game = Game.new()
-  game.app.walk = walked(hometown, route.pad_end(1186, '.'))
+  game.app.own.walk = walked(hometown, route.pad_end(1186, '.'))
   screen = game.screen()
   expect screen.contains("In 5 beats: Gauri's red + Water.")
 
@@ -245,7 +245,7 @@ test "the flat shirt has each giver's name on their own patches, and marks the c
     "Gauri Farid Hari Hari Dev Gauri",
     "Bilal Hari Asha Asha Dev Bilal",
   ]
-  expect game.app.walk.shirt.parts_kept_by(:hari) == [:front_hem, :left_sleeve, :left_ribs]
+  expect game.app.own.walk.shirt.parts_kept_by(:hari) == [:front_hem, :left_sleeve, :left_ribs]
   expect screen.contains(
     "Your chest: yellow 1 → yellow 5 → purple 6 → ≈pink 3 → ≈yellow 1 → ≈green 2"
   )
@@ -257,8 +257,7 @@ fn cloth_of(screen: Str) -> Text { screen.lines()[3..18].join("\n") }
 test "a perfect walk ends with everyone's name on the shirt" {
   var game = Game.new()
   screen = game.press(winning_route)
-  expect screen.contains("in 94 beats, and your shirt shows 8 of 8")
-    and screen.contains("never washing")
+  expect screen.contains("8 of 8 friends in 94 beats") and screen.contains("never washing")
   expect Friend.all.all(friend => cloth_of(screen).contains(friend.title))
 }
 
@@ -274,7 +273,7 @@ test "only surviving patches are labeled, and Grandmother asks after the rest" {
 test "with one friend missing, Grandmother names them and doesn't say that it's everyone" {
   var game = Game.new()
   screen = game.press(winning_route[..85] + "z" + winning_route[85..])
-  expect screen.contains("in 95 beats, and your shirt shows 7 of 8")
+  expect screen.contains("7 of 8 friends in 95 beats")
   expect screen.contains("save one for Farid.") and not screen.contains("never washing")
 }
 
@@ -286,7 +285,7 @@ test "on the way, the flat shirt says just who is still to catch" {
   )
   var game = Game.new()
   top = game.press(winning_route[..beats] + "\t").lines()[..2].map(line => line.trim())
-  expect top == ["So far, your shirt shows {score} of 8 friends.", verdict]
+  expect top == ["Town 1, par 94. So far, your shirt shows {score} of 8 friends.", verdict]
 }
 
 fn friends_in(screen: Str) -> List<Text> {
@@ -327,7 +326,7 @@ fn distance(a: tui.Color, b: tui.Color) -> Int {
 test "on every patch, the picked label is far in color from the backdrop and from all the cloth" {
   var game = Game.new()
   _ = game.press(each("\t", careless_route, winning_route))
-  game.app.selected = each(Part.all)
+  game.app.own.selected = each(Part.all)
   picked = game.style_of("[")
   expect picked == game.style_of("]") and distance(picked.color, picked.background) > 200
   expect distance(picked.background, backdrop.color()) > 120
@@ -341,13 +340,13 @@ test "on every patch, the picked label is far in color from the backdrop and fro
 test "in the street, a stray r doesn't throw the walk away" {
   var game = Game.new()
   _ = game.press(">>>>r")
-  expect game.app.walk == walked(hometown, ">>>>")
+  expect game.app.own.walk == walked(hometown, ">>>>")
 }
 
 test "after arriving you can't walk on, but you can start over" {
   var game = Game.new()
-  expect game.press(careless_route + "\t").contains("You reach Grandmother's")
-  expect game.press("r").count("not yet") == 8 and game.app.walk == Walk.new(hometown)
+  expect game.press(careless_route + "\t").contains("Arrived: ")
+  expect game.press("r").count("not yet") == 8 and game.app.own.walk == Walk.new(hometown)
 }
 
 test "the town stops while you look over the shirt, and each patch lists its colors in order" {
@@ -441,24 +440,24 @@ test "arriving shows the latest page, and you can still page after it" {
   var game = Game.new()
   route = ">>>>" + ".".repeat(7 * 24) + careless_route[..1] + careless_route[5..]
   _ = game.press("p" + route[..route.size - 1] + "\t>z")
-  expect game.app.pages_back == 1
+  expect game.app.own.pages_back == 1
 
   latest = game.press("\t>")
-  expect latest.contains("You reach Grandmother's") and not latest.contains(" later")
-  arrived = copy game.app.walk
+  expect latest.contains("Arrived: ") and not latest.contains(" later")
+  arrived = copy game.app.own.walk
   expect entries_in(game.press("z")).last() == "16 later"
-  expect game.press("x") == latest and game.app.walk == arrived
+  expect game.press("x") == latest and game.app.own.walk == arrived
 }
 
 test "no way of looking at the flat shirt changes the walk" (choices: List<u8>) {
   var game = Game.new()
-  game.app.walk = walked(hometown, long_wait[1..])
-  before = copy game.app.walk
+  game.app.own.walk = walked(hometown, long_wait[1..])
+  before = copy game.app.own.walk
   _ = game.press("\t")
   keys = ["^", ">", "v", "<", "z", "x", "Z", "X", "c", ".", "p"]
   for choice in choices.first_items(30) { _ = game.press(keys[choice % keys.size]) }
   game.idle(1m)
-  expect game.app.walk == before and not game.app.is_step_by_step
+  expect game.app.own.walk == before and not game.app.own.is_step_by_step
 }
 
 // Reads the totals that the flat shirt shows, or none if it shows none.
@@ -497,9 +496,9 @@ test "the ending opens on the chest, whose totals include what came by water" {
     + ">>>>>>>>>>>>>>>c^>>>>>>>>v>>^>"
   var game = Game.new()
   screen = game.press("p" + route)
-  expect screen.contains("in 95 beats, and your shirt shows 8 of 8 friends")
+  expect screen.contains("8 of 8 friends in 95 beats")
   expect totals_in(screen) == "Charu 14, Farid 6, Bilal 2, Hari 1"
-  coats = game.app.walk.shirt.at(:chest).coats
+  coats = game.app.own.walk.shirt.at(:chest).coats
   expect coats.all(coat => coat.giver is not (:farid | :bilal) or coat.source is :water)
   expect game.style_of("[Charu]").background != backdrop.color()
 }
@@ -524,11 +523,11 @@ test "the pages explain the totals, and the totals explain the label" (
   _ = game.press("\t")
   stop = progress % winning_route.size
   route = winning_route[..stop] + ".".repeat(waits) + winning_route[stop..]
-  game.app.walk = walked(hometown, route)
-  game.app.selected = part
+  game.app.own.walk = walked(hometown, route)
+  game.app.own.selected = part
 
   colors = game.read_whole_list()
-  expect colors == game.app.walk.shirt.at(part).coats.map(coat => {
+  expect colors == game.app.own.walk.shirt.at(part).coats.map(coat => {
     "{if coat.source is :water { "≈" } else { "" }}{coat.giver.color} {coat.amount}"
   })
 
@@ -563,7 +562,7 @@ fn drenched_walk() -> Walk {
 test "at 80 by 24, the shirt, eight totals of five digits, a full page and the keys all fit" {
   var game = Game.new()
   _ = game.press("\t")
-  game.app.walk = drenched_walk()
+  game.app.own.walk = drenched_walk()
   screen = game.press("z")
   expect screen.lines()[2].contains("front")
     and screen.lines()[2..17].all(line => line.contains("▀"))
@@ -582,9 +581,19 @@ test "a larger terminal shows the same game in its middle" {
 
 test "whatever is pressed, no line is cut short" (progress: u8, choices: List<u8>) {
   var game = Game.new()
-  game.app.walk = walked(hometown, winning_route[..progress % winning_route.size])
+  game.app.own.walk = walked(hometown, winning_route[..progress % winning_route.size])
   keys = ["^", ">", "v", "<", "z", "x", "c", ".", "p", "\t"]
   for choice in choices.first_items(30) {
     expect not game.press(keys[choice % keys.size]).contains("…")
   }
+}
+
+test "the street and the flat shirt show the town and its par, and starting over stays there" {
+  number = each(1, 2, 40)
+  var game = Game { app: App.new(number), session: ui.Session.new((80, 24)) }
+  for keys in ["\r", ">\t", "r"] {
+    expect game.press(keys).contains("Town {number}, par {towns.par(number)}")
+  }
+
+  expect game.app.own.walk == Walk.new(towns.numbered(number))
 }

@@ -1,0 +1,63 @@
+// One walk as the player sees it: which screen it's on, what's picked and whether it's paused.
+import ./body { Part, Side }
+import ./commentary
+import ./grid { Direction }
+import ./pages { has_page }
+import ./towns { TownNumber }
+import ./walk { Move, Walk }
+
+pub type Screen = welcome | street | flat_shirt
+
+pub data Outing {
+  town_number: TownNumber,
+  walk: Walk,
+  screen: Screen,
+  selected: Part = :chest,
+  // Which page of the selected patch's list the flat shirt shows. The latest is 0.
+  pages_back: Int = 0,
+  // Whether the clouds hold still between moves, or drift on by themselves.
+  is_step_by_step: Bool,
+  news: Text = "",
+}
+
+pub fn Outing.new(town_number: TownNumber, screen: Screen, is_step_by_step: Bool) -> Outing {
+  Outing { town_number, walk: Walk.new(towns.numbered(town_number)), screen, is_step_by_step }
+}
+
+pub fn Outing.play(edit self, move: Move) {
+  before = copy @walk
+  @walk.play(move)
+  if commentary.news(before, @walk) is some(news) { @news = news }
+  if @walk.has_arrived() { @lay_shirt_flat() }
+}
+
+pub fn Outing.lay_shirt_flat(edit self) {
+  claim identical(self, Outing { ..old self, screen: :flat_shirt, pages_back: 0 })
+
+  @screen = :flat_shirt
+  @pages_back = 0
+}
+
+// Sideways, the selection goes around the shirt. To an onlooker's right is counterclockwise.
+pub fn Outing.select_toward(edit self, direction: Direction) {
+  claim identical(@walk, old @walk)
+  claim @pages_back == if @selected == old @selected { old @pages_back } else { 0 }
+
+  side = Side.all[(Int(@selected.side) - direction.east_by).floor_mod(Side.all.size)]
+  height = @selected.height - direction.south_by
+  if Part.all.first_where(part => part.side == side and part.height == height) is some(next) {
+    @selected = next
+    @pages_back = 0
+  }
+}
+
+// Does nothing if there's no such page.
+pub fn Outing.go_to_page(edit self, pages_back: Int) {
+  claim if has_page(@walk.shirt.at(@selected).coats, pages_back) {
+    identical(self, Outing { ..old self, pages_back })
+  } else {
+    identical(self, old self)
+  }
+
+  if has_page(@walk.shirt.at(@selected).coats, pages_back) { @pages_back = pages_back }
+}
