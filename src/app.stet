@@ -2,7 +2,10 @@
 import ./outing { Outing }
 import ./towns { TownNumber }
 
-pub data App { own: Outing }
+// The player's own outing is set aside while they choose a town.
+pub type Activity = playing | choosing(picked: TownNumber)
+
+pub data App { own: Outing, activity: Activity = :playing }
 
 pub fn App.new(town: TownNumber) -> App {
   App { own: Outing(town, :welcome, is_step_by_step: false) }
@@ -10,4 +13,7 @@ pub fn App.new(town: TownNumber) -> App {
 
 pub fn App.start_walk(edit self, town: TownNumber) {
   @own = Outing(town, :street, @own.is_step_by_step)
+  @activity = :playing
 }
+
+pub fn App.open_list(edit self) { @activity = :choosing(@own.town_number) }

@@ -8,11 +8,13 @@ import ./commentary
 import ./flat_view
 import ./forecast
 import ./friends { Friend }
+import ./list_view
 import ./outing { Outing }
 import ./palette { backdrop, colored, gray, marigold, white }
 import ./patch { Patch }
 import ./shirt_view { Cut }
 import ./street_view
+import ./towns { TownNumber }
 import ./walk { Move, Walk }
 
 const min_columns = 80
@@ -44,10 +46,13 @@ pub fn show(edit app: App) {
     }
 
     margins = ((columns - min_columns) / 2, (rows - min_rows) / 2)
-    ui.column(height: :fill, padding: margins, () => match app.own.screen {
-      :welcome => welcome(edit app)
-      :street => street(edit app)
-      :flat_shirt => flat_shirt(edit app)
+    ui.column(height: :fill, padding: margins, () => match app.activity {
+      :playing => match app.own.screen {
+        :welcome => welcome(edit app)
+        :street => street(edit app)
+        :flat_shirt => flat_shirt(edit app)
+      }
+      :choosing(picked) => town_list(edit app, picked)
     })
   }))
 
@@ -82,7 +87,8 @@ fn welcome(edit app: App) {
   })
 
   ui.spacer()
-  key_line("enter set out  q quit")
+  key_line("enter set out  t towns  q quit")
+  if is_pressed(:char('t')) { app.open_list() }
   if is_pressed(:enter) or is_pressed(:char(' ')) { app.own.screen = :street }
 }
 
@@ -150,7 +156,7 @@ fn flat_shirt(edit app: App) {
   ui.spacer()
   can_go_on = not app.own.walk.has_arrived()
   way_back = if can_go_on { "tab walk on  " } else { "" }
-  key_line("arrows pick a patch  z x page  {way_back}r start over  q quit")
+  key_line("arrows pick  z x page  {way_back}r start over  t towns  q quit")
 
   for (key, move) in move_keys {
     if move is :step(direction) and is_pressed(key) { app.own.select_toward(direction) }
@@ -160,6 +166,22 @@ fn flat_shirt(edit app: App) {
   if is_pressed(:char('x')) { app.own.go_to_page(app.own.pages_back - 1) }
   if can_go_on and is_pressed(:tab) { app.own.screen = :street }
   if is_pressed(:char('r')) { app.start_walk(app.own.town_number) }
+  if is_pressed(:char('t')) { app.open_list() }
+}
+
+fn town_list(edit app: App, picked: TownNumber) {
+  list_view.show(picked)
+  ui.spacer()
+  key_line("arrows pick  enter set out  t back  q quit")
+
+  for (key, move) in move_keys {
+    if move is :step(direction) and is_pressed(key) {
+      app.activity = :choosing(list_view.beside(picked, direction) else picked)
+    }
+  }
+
+  if is_pressed(:enter) { app.start_walk(picked) }
+  if is_pressed(:char('t')) { app.activity = :playing }
 }
 
 // With more than three digits, one patch's label would be written over the next one's.

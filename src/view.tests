@@ -6,12 +6,15 @@ import ./helpers { careless_route, route_to_second_jet, walked, winning_route }
 import ./hometown { hometown }
 import ./shirt { Shirt }
 import ./town { Load, Thrower, Town }
-import ./towns
 
 type Game { app: App, session: ui.Session }
 
-fn Game.new() -> Game {
-  var game = Game { app: App.new(1), session: ui.Session.new((80, 24)) }
+fn Game.at_welcome(town: TownNumber = 1) -> Game {
+  Game { app: App.new(town), session: ui.Session.new((80, 24)) }
+}
+
+fn Game.new(town: TownNumber = 1) -> Game {
+  var game = Game.at_welcome(town)
   expect game.screen().contains("S H I R T")
   _ = game.press("\r")
   game
@@ -51,10 +54,10 @@ test "each key makes its move, and the player is drawn in their pose" {
 }
 
 test "with Caps Lock on, each letter does just what it does without" {
-  way_there = each("", "\r>>>>", "\r>>>>\t", "\r" + careless_route)
+  way_there = each("", "t", "\r>>>>", "\r>>>>\t", "\r" + careless_route)
   letter = "{Char(u8(each(0..26) + 'a'))}"
   outcomes = [letter, letter.upper_ascii()].map(key => {
-    var game = Game { app: App.new(1), session: ui.Session.new((80, 24)) }
+    var game = Game.at_welcome()
     _ = game.press(way_there)
     game.session.send_keys(key)
     (game.screen(), game.app, game.session.has_quit())
@@ -121,7 +124,7 @@ test "with Caps Lock on, you can turn, duck, pause, start over and quit" {
 }
 
 test "time stops on the welcome screen" {
-  var game = Game { app: App.new(1), session: ui.Session.new((80, 24)) }
+  var game = Game.at_welcome()
   _ = game.press(">")
   game.idle(1m)
   expect game.app.own.walk == Walk.new(hometown)
@@ -590,10 +593,63 @@ test "whatever is pressed, no line is cut short" (progress: u8, choices: List<u8
 
 test "the street and the flat shirt show the town and its par, and starting over stays there" {
   number = each(1, 2, 40)
-  var game = Game { app: App.new(number), session: ui.Session.new((80, 24)) }
+  var game = Game.at_welcome(number)
   for keys in ["\r", ">\t", "r"] {
     expect game.press(keys).contains("Town {number}, par {towns.par(number)}")
   }
 
   expect game.app.own.walk == Walk.new(towns.numbered(number))
+}
+
+// Reads the list of towns a column at a time.
+fn towns_in(screen: Str) -> List<Text> {
+  List.filled_by(40, index => {
+    row = screen.lines()[4 + index % 10].pad_end(80).char_list()
+    cell = row[index / 10 * 20..][..20].map(glyph => "{glyph}").join("")
+    cell.replace("[", "").replace("]", "").words().list().join(" ")
+  })
+}
+
+test "t lists all 40 towns with the current one picked, and t goes back, changing nothing" {
+  var game = Game.at_welcome(12)
+  screen = game.press(each("", "\r>>>\t>", "\rp>>>\t"))
+  before = copy game.app
+  list = game.press("t")
+  expect towns_in(list) == List.filled_by(40, index => "{index + 1}")
+  expect list.contains("[12]") and list.count("[") == 1 and list.contains("Town 12, par 109")
+  expect list.lines()[23].trim() == "arrows pick  enter set out  t back  q quit"
+
+  expect game.press("zxc.prw\t") == list
+  game.idle(1m)
+  expect game.press(">vt") == screen and game.app == before
+}
+
+test "arrows pick a town and show its par, and stop at the list's edges" {
+  (keys, town) = each(
+    ("^<", 1),
+    ("v", 2),
+    (">", 11),
+    (">^", 11),
+    (">>vv<^", 12),
+    (">>>>", 31),
+    ("vvvvvvvvvv", 10),
+  )
+  var game = Game.at_welcome()
+  screen = game.press("t" + keys)
+  expect screen.contains("{town}]") and screen.contains("Town {town}, par {towns.par(town)}")
+}
+
+test "enter begins a new walk in the picked town, paused if the game was" {
+  pause = each("", "p")
+  var game = Game.new()
+  street = game.press(pause + ">>>>>>\tT>>>vvvvvvvvv\r")
+  expect street.contains("Town 40,") and street.contains("beat 0") and street.count("not yet") == 8
+  expect street.contains("Paused") == (pause == "p")
+  expect game.press(".").contains("beat 1") and game.press("\tr") == street
+}
+
+test "in the street, t does nothing" {
+  var game = Game.new()
+  street = game.press(">")
+  expect game.press("t") == street
 }
