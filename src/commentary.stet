@@ -1,4 +1,5 @@
 // Puts what's coming, and what just happened, into words.
+import ./bests { Score }
 import ./body { Pose }
 import ./clouds { Puff, puffs_met }
 import ./forecast { next_clouds }
@@ -13,6 +14,11 @@ pub fn listed(items: [Str]) -> Text {
 }
 
 pub fn town_and_par(number: TownNumber) -> Text { "Town {number}, par {towns.par(number)}" }
+
+// As in "8 in 94 ★".
+pub fn score_in(town: TownNumber, score: Score) -> Text {
+  "{score.friends} in {score.beats}" + if score.earns_star(towns.par(town)) { " ★" } else { "" }
+}
 
 fn name_of(load: Load) -> Text {
   match load {

@@ -16,13 +16,16 @@ import ./walk { Walk }
 const text_columns = 80
 const text_rows = 6
 
-pub fn show(outing: Outing) {
+// The remark goes on the end of the headline.
+pub fn show(outing: Outing, remark: Run?) {
   Outing { town_number, walk, selected, pages_back, .. } = outing
   patch = walk.shirt.at(selected)
   rows = totals(patch) + history(selected, page_of(patch.coats, pages_back))
 
-  headline = "{town_and_par(town_number)}. {progress(walk)}"
-  ui.label(headline, style: marigold.on(backdrop, bold: true), align: :center)
+  text = "{town_and_par(town_number)}. {progress(walk)}"
+  var headline: List<Run> = [Run { text, style: marigold.on(backdrop, bold: true) }]
+  if remark is some(run) { headline.extend([colored(" ", white), run]) }
+  ui.styled_text(headline, wraps: false, align: :center)
   ui.label(verdict(walk), align: :center)
   if rows.size < text_rows { ui.label("") }
   ui.canvas(height: :fixed(Cut.large.size().1), (edit frame) => {

@@ -14,6 +14,10 @@ pub fn walked(town: Town, route: Str) -> Walk {
 pub const winning_route = ">>>>>>>>>>>>>>>^>>>>>>>>>v>>>>>>>x>^>>>>>>>>>>>>>>>>>>>>"
   + "v>>>>>>>>>^z>>>>>>>>>>^>>xc>>>v>>>>>v>"
 
+// This gets everyone too, in one beat more and without turning.
+pub const ducking_route = ">>>>>>>>>>>>>>>^>>>>>>>>>v>>>>>>>^>>>>>>>>c>>>>>>>>>v>>>>>c>>>vc."
+  + ">>>>>>>>>>>>>>>c^>>>>>>>>v>>^>"
+
 // These stop under the jets at the old arch, standing and facing south.
 pub const route_to_first_jet = winning_route[..66] + ">"
 pub const route_to_second_jet = route_to_first_jet + ">>>"

@@ -23,6 +23,8 @@ const min_rows = 24
 // How long the clouds wait for a player who does nothing.
 const idle_beat = 600ms
 
+const banner = backdrop.on(marigold, bold: true)
+
 const move_keys: List<(Key, Move)> = [
   (:up, :step(:north)),
   (:right, :step(:east)),
@@ -122,9 +124,7 @@ fn draw_street(outing: Outing) {
 
     ui.column(width: :fill, () => {
       friend_list(outing.walk)
-      if outing.is_step_by_step {
-        ui.label("Paused", style: backdrop.on(marigold, bold: true), align: :center)
-      }
+      if outing.is_step_by_step { ui.label("Paused", style: banner, align: :center) }
     })
   })
 }
@@ -136,7 +136,7 @@ fn street(edit app: App) {
   key_line("arrows step  z x turn  c duck  space wait  p {pace}  tab shirt  q quit")
 
   for (key, move) in move_keys {
-    if is_pressed(key) { app.own.play(move) }
+    if is_pressed(key) { app.play(move) }
   }
 
   if is_pressed(:tab) { app.own.lay_shirt_flat() }
@@ -144,7 +144,7 @@ fn street(edit app: App) {
 
   // The timer is named after the beat, so every move starts it again.
   if not app.own.is_step_by_step and ui.after("beat {app.own.walk.beat}", idle_beat) {
-    app.own.play(:wait)
+    app.play(:wait)
   }
 }
 
@@ -152,7 +152,7 @@ fn flat_shirt(edit app: App) {
   // Only starting over changes the walk, or the shirt that's part of it.
   claim if App.start_walk never called { identical(app.own.walk, old app.own.walk) }
 
-  flat_view.show(app.own)
+  flat_view.show(app.own, best_remark(app))
   ui.spacer()
   can_go_on = not app.own.walk.has_arrived()
   way_back = if can_go_on { "tab walk on  " } else { "" }
@@ -169,8 +169,20 @@ fn flat_shirt(edit app: App) {
   if is_pressed(:char('t')) { app.open_list() }
 }
 
+// What the ending says of the town's best.
+fn best_remark(app: App) -> Run? {
+  if not app.own.walk.has_arrived() { return none }
+  town = app.own.town_number
+  best = commentary.score_in(town, try app.bests.of_town(town))
+  if app.is_new_best {
+    Run { text: "New best! {best}", style: banner }
+  } else {
+    colored("Best: {best}", white)
+  }
+}
+
 fn town_list(edit app: App, picked: TownNumber) {
-  list_view.show(picked)
+  list_view.show(picked, app.bests)
   ui.spacer()
   key_line("arrows pick  enter set out  t back  q quit")
 

@@ -2,7 +2,7 @@
 import ./body { Approach, Side }
 import ./clouds { drift_to, full_strength }
 import ./grid { Spot }
-import ./helpers { careless_route, route_to_second_jet, walked, winning_route }
+import ./helpers { careless_route, ducking_route, route_to_second_jet, walked, winning_route }
 import ./hometown { hometown }
 import ./shirt { Shirt }
 import ./town { Load, Thrower, Town }
@@ -495,10 +495,8 @@ test "a patch with one color has one total" {
 }
 
 test "the ending opens on the chest, whose totals include what came by water" {
-  route = ">>>>>>>>>>>>>>>^>>>>>>>>>v>>>>>>>^>>>>>>>>c>>>>>>>>>v>>>>>c>>>vc."
-    + ">>>>>>>>>>>>>>>c^>>>>>>>>v>>^>"
   var game = Game.new()
-  screen = game.press("p" + route)
+  screen = game.press("p" + ducking_route)
   expect screen.contains("8 of 8 friends in 95 beats")
   expect totals_in(screen) == "Charu 14, Farid 6, Bilal 2, Hari 1"
   coats = game.app.own.walk.shirt.at(:chest).coats
@@ -615,7 +613,7 @@ test "t lists all 40 towns with the current one picked, and t goes back, changin
   screen = game.press(each("", "\r>>>\t>", "\rp>>>\t"))
   before = copy game.app
   list = game.press("t")
-  expect towns_in(list) == List.filled_by(40, index => "{index + 1}")
+  expect towns_in(list) == List.filled_by(40, index => "{index + 1} -")
   expect list.contains("[12]") and list.count("[") == 1 and list.contains("Town 12, par 109")
   expect list.lines()[23].trim() == "arrows pick  enter set out  t back  q quit"
 
@@ -646,10 +644,28 @@ test "enter begins a new walk in the picked town, paused if the game was" {
   expect street.contains("Town 40,") and street.contains("beat 0") and street.count("not yet") == 8
   expect street.contains("Paused") == (pause == "p")
   expect game.press(".").contains("beat 1") and game.press("\tr") == street
+  expect towns_in(game.press("\tt"))[0] == "1 -"
 }
 
 test "in the street, t does nothing" {
   var game = Game.new()
   street = game.press(">")
   expect game.press("t") == street
+}
+
+test "the ending shows the best, which is new only if it's the first or strictly better" {
+  var game = Game.new()
+  for (route, ending, listed) in [
+    (careless_route, "4 of 8 friends in 90 beats. New best! 4 in 90", "1 4 in 90"),
+    (ducking_route, "8 of 8 friends in 95 beats. New best! 8 in 95", "1 8 in 95"),
+    (careless_route, "4 of 8 friends in 90 beats. Best: 8 in 95", "1 8 in 95"),
+    (winning_route, "8 of 8 friends in 94 beats. New best! 8 in 94 ★", "1 8 in 94 ★"),
+    (winning_route, "8 of 8 friends in 94 beats. Best: 8 in 94 ★", "1 8 in 94 ★"),
+  ] {
+    screen = game.press(route)
+    expect screen.lines()[0].trim() == "Town 1, par 94. Arrived: {ending}"
+    expect towns_in(game.press("t"))[..2] == [listed, "2 -"]
+    expect game.press("t") == screen
+    _ = game.press("r")
+  }
 }
