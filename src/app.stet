@@ -1,5 +1,6 @@
 // The state of the interface, and what the player can do to it.
 import ./bests { Bests, Score }
+import ./bests_file
 import ./outing { Outing }
 import ./towns { TownNumber }
 import ./walk { Move }
@@ -10,13 +11,19 @@ pub type Activity = playing | choosing(picked: TownNumber)
 pub data App {
   own: Outing,
   activity: Activity = :playing,
-  bests: Bests = Bests.new(),
+  bests: Bests,
+  are_bests_saved: Bool,
   // Whether the player's latest arrival set a best.
   is_new_best: Bool = false,
 }
 
-pub fn App.new(town: TownNumber) -> App {
-  App { own: Outing(town, :welcome, is_step_by_step: false) }
+// `saved` is none if the file of bests couldn't be read.
+pub fn App.new(town: TownNumber, saved: Bests?) -> App {
+  App {
+    own: Outing(town, :welcome, is_step_by_step: false),
+    bests: saved else Bests.new(),
+    are_bests_saved: saved is not none,
+  }
 }
 
 pub fn App.start_walk(edit self, town: TownNumber) {
@@ -27,11 +34,22 @@ pub fn App.start_walk(edit self, town: TownNumber) {
 pub fn App.open_list(edit self) { @activity = :choosing(@own.town_number) }
 
 // Makes a move in the player's own walk, and records their score if it arrives.
-pub fn App.play(edit self, move: Move) {
+pub fn App.play(edit self, move: Move, file: Path?) {
   if @own.walk.has_arrived() { return }
   @own.play(move)
   if not @own.walk.has_arrived() { return }
 
   score = Score { friends: @own.walk.shirt.friends_worn().size, beats: @own.walk.beat }
-  @is_new_best = @bests.record(@own.town_number, score)
+  @record(@own.town_number, score, file)
+}
+
+fn App.record(edit self, town: TownNumber, score: Score, file: Path?) {
+  var to_save = copy @bests
+  _ = to_save.record(town, score)
+  held = bests_file.save(file, to_save)
+  @are_bests_saved = held is not none
+
+  // To be new, the score also has to beat what other games have saved.
+  if held is some(others) { @bests = @bests.merged_with(others) }
+  @is_new_best = @bests.record(town, score)
 }

@@ -1,4 +1,5 @@
 // The best result so far in each town.
+import json { Json }
 import ./friends { Friend }
 import ./towns { TownNumber }
 
@@ -16,6 +17,8 @@ pub fn Score.earns_star(self, par: Int) -> Bool { @friends == Friend.all.size an
 
 pub type Bests { by_town: Map<TownNumber, Score> }
 
+pub Bests is Json { is_saved = true }
+
 pub fn Bests.new() -> Bests { Bests { by_town: Map() } }
 
 pub fn Bests.of_town(self, town: TownNumber) -> Score? { @by_town.get(town) }
@@ -25,4 +28,10 @@ pub fn Bests.record(edit self, town: TownNumber, score: Score) -> Bool {
   if @of_town(town) is some(best) and not score.is_better_than(best) { return false }
   @by_town[town] = score
   true
+}
+
+pub fn Bests.merged_with(self, others: Bests) -> Bests {
+  var merged = copy self
+  for town, score in others.by_town { _ = merged.record(town, score) }
+  merged
 }

@@ -4,29 +4,32 @@
 import cli
 import io
 import screen_io { ScreenIo }
+import settings
 import terminal
 import extra/term_ui as ui
 import ./app { App }
+import ./bests_file
 import ./towns { TownNumber }
 import ./view
 
 // Cross town during Holi, and arrive wearing a patch of every friend's color.
 data Options {
   town: TownNumber = 1,  // begin in town N
+  bests: cli.File?,      // keep bests in FILE, and not in .holi-bests in the home folder
 }
 
-Options is cli.Cli { town as "--town N" }
+Options is cli.Cli { town as "--town N", bests as "--bests FILE" }
 
 // How long the program has to finish after a signal such as SIGTERM.
 const time_to_stop = 5s
 
 // Takes over the terminal, runs the view until it ends, and then puts the terminal back.
-fn run_on_screen(edit app: App) -> ui.Ending {
+fn run_on_screen(edit app: App, file: Path?) -> ui.Ending {
   (ending, received) = terminal.full_screen(time_to_stop, screen => with ScreenIo = screen.io() {
     ui.run(
       edit app,
       ui.Options { uses_mouse: false },
-      (edit draft, edit provider) => with ui.View = edit provider { view.show(edit draft) },
+      (edit draft, edit provider) => with ui.View = edit provider { view.show(edit draft, file) },
     )
   })
 
@@ -35,10 +38,17 @@ fn run_on_screen(edit app: App) -> ui.Ending {
   ending
 }
 
+// Returns none if no file is given and there's no usable home folder.
+fn bests_path(options: Options) -> Path? {
+  if options.bests is some(file) { return file.path() }
+  settings.path("HOME/.holi-bests") catch _ { none }
+}
+
 fn main() -> u8 {
   options = cli.read<Options>("holi") catch e { return cli.report(e) }
-  var app = App.new(options.town)
-  ending = run_on_screen(edit app) catch e {
+  file = bests_path(options)
+  var app = App.new(options.town, bests_file.load(file))
+  ending = run_on_screen(edit app, file) catch e {
     return io.report(1, "holi: can't use the terminal: {e}")
   }
 

@@ -41,7 +41,7 @@ fn is_pressed(key: Key) -> Bool {
   ui.is_pressed(key) or (key is :char(letter) and ui.is_pressed(:char(letter.upper_ascii())))
 }
 
-pub fn show(edit app: App) {
+pub fn show(edit app: App, bests_file: Path?) {
   ui.column(height: :fill, style: white.on(backdrop), () => ui.with_size((columns, rows) => {
     if columns < min_columns or rows < min_rows {
       return ui.text("Make the terminal at least {min_columns} by {min_rows} to play, or press q.")
@@ -51,7 +51,7 @@ pub fn show(edit app: App) {
     ui.column(height: :fill, padding: margins, () => match app.activity {
       :playing => match app.own.screen {
         :welcome => welcome(edit app)
-        :street => street(edit app)
+        :street => street(edit app, bests_file)
         :flat_shirt => flat_shirt(edit app)
       }
       :choosing(picked) => town_list(edit app, picked)
@@ -129,14 +129,14 @@ fn draw_street(outing: Outing) {
   })
 }
 
-fn street(edit app: App) {
+fn street(edit app: App, bests_file: Path?) {
   draw_street(app.own)
   ui.spacer()
   pace = if app.own.is_step_by_step { "unpause" } else { "pause" }
   key_line("arrows step  z x turn  c duck  space wait  p {pace}  tab shirt  q quit")
 
   for (key, move) in move_keys {
-    if is_pressed(key) { app.play(move) }
+    if is_pressed(key) { app.play(move, bests_file) }
   }
 
   if is_pressed(:tab) { app.own.lay_shirt_flat() }
@@ -144,7 +144,7 @@ fn street(edit app: App) {
 
   // The timer is named after the beat, so every move starts it again.
   if not app.own.is_step_by_step and ui.after("beat {app.own.walk.beat}", idle_beat) {
-    app.play(:wait)
+    app.play(:wait, bests_file)
   }
 }
 
@@ -156,7 +156,10 @@ fn flat_shirt(edit app: App) {
   ui.spacer()
   can_go_on = not app.own.walk.has_arrived()
   way_back = if can_go_on { "tab walk on  " } else { "" }
-  key_line("arrows pick  z x page  {way_back}r start over  t towns  q quit")
+  key_line(
+    "arrows pick  z x page  {way_back}r start over  t towns  q quit",
+    is_unsaved: not can_go_on and not app.are_bests_saved,
+  )
 
   for (key, move) in move_keys {
     if move is :step(direction) and is_pressed(key) { app.own.select_toward(direction) }
@@ -184,7 +187,7 @@ fn best_remark(app: App) -> Run? {
 fn town_list(edit app: App, picked: TownNumber) {
   list_view.show(picked, app.bests)
   ui.spacer()
-  key_line("arrows pick  enter set out  t back  q quit")
+  key_line("arrows pick  enter set out  t back  q quit", is_unsaved: not app.are_bests_saved)
 
   for (key, move) in move_keys {
     if move is :step(direction) and is_pressed(key) {
@@ -246,4 +249,8 @@ fn friend_list(walk: Walk) {
   )
 }
 
-fn key_line(keys: Str) { ui.label(keys, style: gray.on(backdrop), align: :center) }
+// The warning about bests shares this row, since the flat shirt may need all the others.
+fn key_line(keys: Str, is_unsaved: Bool = false) {
+  warning = if is_unsaved { "Bests not saved  " } else { "" }
+  ui.styled_text([colored(warning, marigold), colored(keys, gray)], wraps: false, align: :center)
+}

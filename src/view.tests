@@ -1,4 +1,8 @@
 // A Session runs the view with no terminal.
+import io
+import system { FakeDisk }
+import ./bests { Bests }
+import ./bests_file
 import ./body { Approach, Side }
 import ./clouds { drift_to, full_strength }
 import ./grid { Spot }
@@ -7,10 +11,12 @@ import ./hometown { hometown }
 import ./shirt { Shirt }
 import ./town { Load, Thrower, Town }
 
+with Fs, Disk, FileInfo, FileControl = FakeDisk.new()
+
 type Game { app: App, session: ui.Session }
 
 fn Game.at_welcome(town: TownNumber = 1) -> Game {
-  Game { app: App.new(town), session: ui.Session.new((80, 24)) }
+  Game { app: App.new(town, Bests.new()), session: ui.Session.new((80, 24)) }
 }
 
 fn Game.new(town: TownNumber = 1) -> Game {
@@ -21,7 +27,7 @@ fn Game.new(town: TownNumber = 1) -> Game {
 }
 
 fn Game.frame(edit self) -> tui.Frame {
-  @session.render((edit provider) => with ui.View = edit provider { show(edit @app) })
+  @session.render((edit provider) => with ui.View = edit provider { show(edit @app, "bests") })
 }
 
 fn Game.screen(edit self) -> Text { @frame().text() }
@@ -57,6 +63,7 @@ test "with Caps Lock on, each letter does just what it does without" {
   way_there = each("", "t", "\r>>>>", "\r>>>>\t", "\r" + careless_route)
   letter = "{Char(u8(each(0..26) + 'a'))}"
   outcomes = [letter, letter.upper_ascii()].map(key => {
+    io.remove("bests")
     var game = Game.at_welcome()
     _ = game.press(way_there)
     game.session.send_keys(key)
@@ -668,4 +675,29 @@ test "the ending shows the best, which is new only if it's the first or strictly
     expect game.press("t") == screen
     _ = game.press("r")
   }
+}
+
+test "if saving fails, the ending and the list say so, until a later arrival saves everything" {
+  var game = Game.new()
+  Fs.free_bytes = 0
+  for keys in [winning_route, "t"] {
+    screen = game.press(keys)
+    expect screen.contains("8 in 94") and screen.contains("Bests not saved")
+  }
+
+  Fs.free_bytes = 1_000_000
+  expect not game.press("\r" + careless_route).contains("Bests not saved")
+  expect bests_file.load("bests")?.of_town(1)?.beats == 94
+}
+
+test "the longest ending fits" {
+  var game = Game.new(3)
+  Fs.free_bytes = 0
+
+  // Everyone's throws come round together after 2,520 beats.
+  for _ in 0..4 * 2520 { game.app.own.walk.play(:wait) }
+  for move in towns.par_walk(3) { game.app.play(move, "bests") }
+  lines = game.screen().lines().map(line => Text(line.trim()))
+  expect lines[0] == "Town 3, par 118. Arrived: 8 of 8 friends in 10198 beats. New best! 8 in 10198"
+  expect lines[23].starts_with("Bests not saved") and lines[23].ends_with("q quit")
 }

@@ -22,12 +22,12 @@ fn main() {
   options = exec.Start {
     input: :terminal,
     output: :terminal,
+    settings: [exec.any_env("HOME", ".")],  // The script starts in an empty folder.
     rows: 24,
     columns: 80,
     input_permit: exec.any_input(),
   }
 
-  // To pass arguments, write "{program} ARG" in place of `program`.
   :started(child) = exec.start(program, options) else panic("it didn't start")
   terminal = Exec.stream(child, :input) else panic("it has no terminal")
   var screen = tui.Pane.new(80, 24, 0)

@@ -1,0 +1,36 @@
+// The file that bests are saved in, which several games may share. A file of none means that
+// there's nowhere to save.
+import io
+import json
+import ./bests { Bests }
+
+// The screen is frozen while a game waits for its turn at the file.
+const longest_wait = 2s
+
+// `contents` is none if the file is missing.
+fn parse(contents: [u8]?) -> Bests { json.decode_saved<Bests>(contents else return Bests.new()) }
+
+// Returns none if the file is damaged or can't be read.
+pub fn load(file: Path?) -> Bests? {
+  path = try file
+  contents = io.read(path) catch e {
+    return if e.reason is :missing { Bests.new() } else { none }
+  }
+
+  parse(contents) catch _ { return none }
+}
+
+// Adds these bests to the file's, and returns the ones that it held before. Returns none if it's
+// damaged, or can't be read or written. Games take turns, and each replaces the file in one step.
+pub fn save(file: Path?, bests: Bests) -> Bests? {
+  path = try file
+  var held = Bests.new()
+  io.update(path, wait: longest_wait, contents => {
+    held = parse(contents)
+    json.encode(held.merged_with(bests)).into_bytes()
+  }) catch _ {
+    return none
+  }
+
+  held
+}

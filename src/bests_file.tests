@@ -1,0 +1,62 @@
+import file_details
+import system { FakeDisk }
+import ./bests { Score }
+import ./towns { TownNumber }
+
+with Fs, Disk, FileInfo, FileControl = FakeDisk.new()
+
+fn one_best(town: TownNumber, friends: Int, beats: Int) -> Bests {
+  var bests = Bests.new()
+  _ = bests.record(town, Score { friends, beats })
+  bests
+}
+
+const sample = `{"by_town":[[1,{"friends":8,"beats":94}]]}`
+
+test "a missing file means no bests yet, and only saving makes it" {
+  expect load("bests") == Bests.new() and Fs.files.is_empty()
+  expect save("bests", one_best(1, 8, 94)) == Bests.new()
+  expect Fs.files.keys() == ["bests"] and io.read_text("bests") == sample
+}
+
+test "saving keeps the file's other towns, and its better results" {
+  Fs.write_file("bests", sample)
+  expect save("bests", one_best(1, 4, 90).merged_with(one_best(2, 3, 99))) == one_best(1, 8, 94)
+  expect load("bests") == one_best(1, 8, 94).merged_with(one_best(2, 3, 99))
+}
+
+test "a damaged file is left untouched" {
+  damaged = each(
+    "not a list of bests\n",
+    "\{}",
+    sample + "x",
+    sample.replace("[1,", "[41,"),
+    sample.replace(":8", ":9"),
+    sample.replace("94", "-94"),
+    sample.replace("94", `94,"stars":1`),
+    sample.replace("]]", `],[1,{"friends":2,"beats":99}]]`),
+  )
+  Fs.write_file("bests", damaged)
+  expect load("bests") is none and save("bests", one_best(2, 8, 99)) is none
+  expect io.read_text("bests") == damaged
+}
+
+test "a file that's cut short anywhere is damaged" {
+  Fs.write_file("bests", sample[..each(0..sample.size)])
+  expect load("bests") is none
+}
+
+test "a file that can't be read, or can't be written, is left untouched" {
+  (mode, is_readable) = each((0o200, false), (0o400, true))
+  io.save("bests", sample)
+  file_details.chmod("bests", mode)
+  expect (load("bests") is not none) == is_readable
+  expect save("bests", one_best(2, 8, 99)) is none and Fs.files.get("bests")?.utf8() == sample
+}
+
+test "nothing is saved without a file to save in" {
+  io.make_folders("folder")
+  expect load(none) is none and load("folder") is none
+  expect save(none, one_best(1, 8, 94)) is none and save("folder", one_best(1, 8, 94)) is none
+  expect save("missing/bests", one_best(1, 8, 94)) is none and Fs.files.is_empty()
+}
