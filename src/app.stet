@@ -5,8 +5,8 @@ import ./outing { Outing }
 import ./towns { TownNumber }
 import ./walk { Move }
 
-// The player's own outing is set aside while they choose a town.
-pub type Activity = playing | choosing(picked: TownNumber)
+// The player's own outing is set aside while they choose a town, or watch its par walk.
+pub type Activity = playing | choosing(picked: TownNumber) | watching(Outing)
 
 pub data App {
   own: Outing,
@@ -32,6 +32,10 @@ pub fn App.start_walk(edit self, town: TownNumber) {
 }
 
 pub fn App.open_list(edit self) { @activity = :choosing(@own.town_number) }
+
+pub fn App.watch(edit self) {
+  @activity = :watching(Outing(@own.town_number, :street, @own.is_step_by_step))
+}
 
 // Makes a move in the player's own walk, and records their score if it arrives.
 pub fn App.play(edit self, move: Move, file: Path?) {

@@ -3,9 +3,10 @@ import ./bests { Score }
 import ./body { Pose }
 import ./clouds { Puff, puffs_met }
 import ./forecast { next_clouds }
+import ./grid { Direction }
 import ./town { Load }
 import ./towns { TownNumber }
-import ./walk { Walk }
+import ./walk { Move, Walk }
 
 // As in "a, b and c".
 pub fn listed(items: [Str]) -> Text {
@@ -18,6 +19,24 @@ pub fn town_and_par(number: TownNumber) -> Text { "Town {number}, par {towns.par
 // As in "8 in 94 ★".
 pub fn score_in(town: TownNumber, score: Score) -> Text {
   "{score.friends} in {score.beats}" + if score.earns_star(towns.par(town)) { " ★" } else { "" }
+}
+
+table arrow_key(direction: Direction) -> Str {
+  :north => "up"
+  :east  => "right"
+  :south => "down"
+  :west  => "left"
+}
+
+// Names a move, and the key that makes it.
+pub fn move_name(move: Move, pose: Pose) -> Text {
+  match move {
+    :step(direction) => "step {direction.name} ({arrow_key(direction)} arrow)"
+    :turn_left => "turn left (z)"
+    :turn_right => "turn right (x)"
+    :duck_or_stand => if pose.is_ducking { "stand up (c)" } else { "duck (c)" }
+    :wait => "wait (space)"
+  }
 }
 
 fn name_of(load: Load) -> Text {

@@ -31,6 +31,9 @@ pub fn Outing.play(edit self, move: Move) {
   if @walk.has_arrived() { @lay_shirt_flat() }
 }
 
+// The move that the town's par walk makes after this many beats, or none if it has arrived by then.
+pub fn Outing.par_move(self) -> Move? { towns.par_walk(@town_number).get(@walk.beat) }
+
 pub fn Outing.lay_shirt_flat(edit self) {
   claim identical(self, Outing { ..old self, screen: :flat_shirt, pages_back: 0 })
 

@@ -24,6 +24,7 @@ const min_rows = 24
 const idle_beat = 600ms
 
 const banner = backdrop.on(marigold, bold: true)
+const watching_mark = Run { text: " Watching ", style: banner }
 
 const move_keys: List<(Key, Move)> = [
   (:up, :step(:north)),
@@ -55,6 +56,7 @@ pub fn show(edit app: App, bests_file: Path?) {
         :flat_shirt => flat_shirt(edit app)
       }
       :choosing(picked) => town_list(edit app, picked)
+      :watching(_) => watch(edit app)
     })
   }))
 
@@ -94,7 +96,8 @@ fn welcome(edit app: App) {
   if is_pressed(:enter) or is_pressed(:char(' ')) { app.own.screen = :street }
 }
 
-fn draw_street(outing: Outing) {
+// The remarks go on the end of the town's sign.
+fn draw_street(outing: Outing, remarks: [Run]) {
   district = outing.walk.town.district_at(outing.walk.spot)
   ui.row(padding: (1, 0), () => {
     ui.styled_text(
@@ -109,7 +112,8 @@ fn draw_street(outing: Outing) {
     street_view.draw(edit frame, outing.walk)
 
     // A town's top row is all roofs, so a sign there hides nothing that matters.
-    frame.put(0, 0, " {commentary.town_and_par(outing.town_number)} ", white.on(backdrop))
+    sign: List<Run> = [colored(" {commentary.town_and_par(outing.town_number)} ", white)]
+    frame.put_row(0, 0, sign + remarks)
   })
 
   ui.label(outing.news, style: marigold.on(backdrop), align: :center)
@@ -130,22 +134,30 @@ fn draw_street(outing: Outing) {
 }
 
 fn street(edit app: App, bests_file: Path?) {
-  draw_street(app.own)
+  draw_street(app.own, [])
   ui.spacer()
-  pace = if app.own.is_step_by_step { "unpause" } else { "pause" }
-  key_line("arrows step  z x turn  c duck  space wait  p {pace}  tab shirt  q quit")
+  key_line("arrows step  z x turn  c duck  space wait  {pause_key(app.own)}  tab shirt  q quit")
 
   for (key, move) in move_keys {
     if is_pressed(key) { app.play(move, bests_file) }
   }
 
-  if is_pressed(:tab) { app.own.lay_shirt_flat() }
-  if is_pressed(:char('p')) { app.own.is_step_by_step = not app.own.is_step_by_step }
+  take_tab_and_pause(edit app.own)
+  if is_beat_due(app.own) { app.play(:wait, bests_file) }
+}
 
-  // The timer is named after the beat, so every move starts it again.
-  if not app.own.is_step_by_step and ui.after("beat {app.own.walk.beat}", idle_beat) {
-    app.play(:wait, bests_file)
-  }
+fn pause_key(outing: Outing) -> Str {
+  if outing.is_step_by_step { "p unpause" } else { "p pause" }
+}
+
+fn take_tab_and_pause(edit outing: Outing) {
+  if is_pressed(:tab) { outing.lay_shirt_flat() }
+  if is_pressed(:char('p')) { outing.is_step_by_step = not outing.is_step_by_step }
+}
+
+// The timer is named after the beat, so every move starts it again.
+fn is_beat_due(outing: Outing) -> Bool {
+  not outing.is_step_by_step and ui.after("beat {outing.walk.beat}", idle_beat)
 }
 
 fn flat_shirt(edit app: App) {
@@ -154,22 +166,29 @@ fn flat_shirt(edit app: App) {
 
   flat_view.show(app.own, best_remark(app))
   ui.spacer()
-  can_go_on = not app.own.walk.has_arrived()
-  way_back = if can_go_on { "tab walk on  " } else { "" }
   key_line(
-    "arrows pick  z x page  {way_back}r start over  t towns  q quit",
-    is_unsaved: not can_go_on and not app.are_bests_saved,
+    "{flat_shirt_keys(app.own)}  r start over  t towns  w watch  q quit",
+    is_unsaved: app.own.walk.has_arrived() and not app.are_bests_saved,
   )
 
+  take_flat_shirt_keys(edit app.own)
+  if is_pressed(:char('r')) { app.start_walk(app.own.town_number) }
+  if is_pressed(:char('w')) { app.watch() }
+  if is_pressed(:char('t')) { app.open_list() }
+}
+
+fn flat_shirt_keys(outing: Outing) -> Text {
+  "arrows pick  z x page" + if outing.walk.has_arrived() { "" } else { "  tab walk on" }
+}
+
+fn take_flat_shirt_keys(edit outing: Outing) {
   for (key, move) in move_keys {
-    if move is :step(direction) and is_pressed(key) { app.own.select_toward(direction) }
+    if move is :step(direction) and is_pressed(key) { outing.select_toward(direction) }
   }
 
-  if is_pressed(:char('z')) { app.own.go_to_page(app.own.pages_back + 1) }
-  if is_pressed(:char('x')) { app.own.go_to_page(app.own.pages_back - 1) }
-  if can_go_on and is_pressed(:tab) { app.own.screen = :street }
-  if is_pressed(:char('r')) { app.start_walk(app.own.town_number) }
-  if is_pressed(:char('t')) { app.open_list() }
+  if is_pressed(:char('z')) { outing.go_to_page(outing.pages_back + 1) }
+  if is_pressed(:char('x')) { outing.go_to_page(outing.pages_back - 1) }
+  if not outing.walk.has_arrived() and is_pressed(:tab) { outing.screen = :street }
 }
 
 // What the ending says of the town's best.
@@ -182,6 +201,36 @@ fn best_remark(app: App) -> Run? {
   } else {
     colored("Best: {best}", white)
   }
+}
+
+fn watch(edit app: App) {
+  if edit app.activity is :watching(outing) {
+    if outing.screen is :flat_shirt {
+      watched_shirt(edit outing)
+    } else {
+      watched_street(edit outing)
+    }
+  }
+
+  if is_pressed(:char('w')) { app.activity = :playing }
+}
+
+fn watched_street(edit outing: Outing) {
+  move = outing.par_move() else panic("a par walk's last move arrives, and lays the shirt flat")
+  next = colored(" Next: {commentary.move_name(move, outing.walk.pose)} ", white)
+  draw_street(outing, [watching_mark, next])
+  ui.spacer()
+  key_line("space next move  {pause_key(outing)}  tab shirt  w stop watching  q quit")
+
+  take_tab_and_pause(edit outing)
+  if is_pressed(:char(' ')) or is_beat_due(outing) { outing.play(move) }
+}
+
+fn watched_shirt(edit outing: Outing) {
+  flat_view.show(outing, watching_mark)
+  ui.spacer()
+  key_line("{flat_shirt_keys(outing)}  w stop watching  q quit")
+  take_flat_shirt_keys(edit outing)
 }
 
 fn town_list(edit app: App, picked: TownNumber) {
