@@ -2,12 +2,29 @@ import ./body { Pose }
 import ./clouds { puff_at }
 import ./grid { Direction, Spot }
 import ./town { Thrower, Town }
+import ./towns { TownNumber }
 import ./walk { Walk, move_for }
 
 pub fn walked(town: Town, route: Str) -> Walk {
   var walk = Walk.new(town)
   for mark in route.bytes { walk.play(move_for(mark)) }
   walk
+}
+
+// What a terminal sends for a route's moves. Any other character stands for itself.
+pub fn keys_for(route: Str) -> Text {
+  arrows = route
+    .replace("^", "\x1b[A")
+    .replace("v", "\x1b[B")
+    .replace(">", "\x1b[C")
+    .replace("<", "\x1b[D")
+  arrows.replace(".", " ")
+}
+
+pub fn par_route_of(town: TownNumber) -> Text {
+  towns.par_walk(town)
+    .flat_map(move => "^>v<zxc.".bytes.filter(mark => move_for(mark) == move))
+    .utf8_lossy()
 }
 
 // A way through the hometown that arrives with everyone's color.

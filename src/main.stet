@@ -44,7 +44,7 @@ fn bests_path(options: Options) -> Path? {
   settings.path("HOME/.holi-bests") catch _ { none }
 }
 
-fn main() -> u8 {
+pub fn main() -> u8 {
   options = cli.read<Options>("holi") catch e { return cli.report(e) }
   file = bests_path(options)
   var app = App.new(options.town, bests_file.load(file))

@@ -6,7 +6,9 @@ import ./bests_file
 import ./body { Approach, Side }
 import ./clouds { drift_to, full_strength }
 import ./grid { Spot }
-import ./helpers { careless_route, ducking_route, route_to_second_jet, walked, winning_route }
+import ./helpers {
+  careless_route, ducking_route, keys_for, route_to_second_jet, walked, winning_route,
+}
 import ./hometown { hometown }
 import ./shirt { Shirt }
 import ./town { Load, Thrower, Town }
@@ -40,9 +42,7 @@ fn Game.style_of(edit self, text: Str) -> tui.Style {
 
 // Takes a route's marks for the arrows and the space bar, and returns the screen afterward.
 fn Game.press(edit self, keys: Str) -> Text {
-  arrows =
-    keys.replace("^", "\x1b[A").replace("v", "\x1b[B").replace(">", "\x1b[C").replace("<", "\x1b[D")
-  @session.send_keys(arrows.replace(".", " "))
+  @session.send_keys(keys_for(keys))
   @screen()
 }
 

@@ -1,0 +1,102 @@
+// These tests run the real main as several processes that share one simulated disk.
+import extra/tui
+import server/scenarios { HostProcess, becomes_true, read_file, start_command, wait, write_file }
+import ./helpers { careless_route, keys_for, par_route_of, winning_route }
+import ./main
+
+fn screen_of(game: HostProcess) -> Text {
+  var pane = tui.Pane.new(80, 24, 0)
+  _ = pane.push(game.terminal_output().bytes)
+  pane.frame(0).text()
+}
+
+// Presses the keys, and returns the screen once it shows this text.
+fn press(game: HostProcess, keys: Str, text: Str) -> Text {
+  game.type_text(keys_for(keys))
+  expect becomes_true(5s, () => screen_of(game).contains(text))
+  screen_of(game)
+}
+
+fn start_game(arguments: Str = "--bests bests") -> HostProcess {
+  start_command(arguments, has_terminal: true)
+}
+
+fn list_in(game: HostProcess) -> Text { press(game, "t", "Choose a town") }
+
+fn arrive(game: HostProcess, route: Str) -> Text { press(game, "\rp" + route, "Arrived") }
+
+test "a best is saved on arriving, in the home folder unless --bests names a file" with scenarios {
+  (arguments, file) = each(("", "/home/me/.holi-bests"), ("--bests mine", "mine"))
+  scenarios.run(
+    main.main,
+    autostart: false,
+    settings: ["HOME=/home/me"],
+    files: [("/home/me/.profile", "")],
+    () => {
+      game = start_game(arguments)
+      expect arrive(game, winning_route).contains("New best!")
+      game.signal(:kill)
+
+      list = list_in(start_game(arguments))
+      expect list.contains("[ 1] 8 in 94 ★") and list.count(" -") == 39
+      expect ["/home/me/.holi-bests", "mine"].filter(name => read_file(name) is not none) == [file]
+    },
+  )
+}
+
+test "three games that share a file keep each other's bests" with scenarios {
+  scenarios.run(main.main, autostart: false, () => {
+    games = [start_game(), start_game(), start_game("--bests bests --town 2")]
+    wait(1s)
+    expect arrive(games[0], winning_route).contains("New best! 8 in 94")
+    expect arrive(games[1], careless_route).contains("Best: 8 in 94")
+    expect arrive(games[2], par_route_of(2)).contains("New best! 8 in 112")
+
+    list = list_in(start_game())
+    expect list.contains("[ 1] 8 in 94") and list.contains("  2  8 in 112")
+  })
+}
+
+test "with a damaged file or no home folder, bests last for the run, and it says so"
+    with scenarios {
+  arguments = each("--bests bests", "")
+  scenarios.run(main.main, autostart: false, () => {
+    write_file("bests", "not a list of bests\n")
+    game = start_game(arguments)
+    list = list_in(game)
+    expect list.count(" -") == 40 and list.contains("Bests not saved")
+    for screen in [arrive(game, careless_route), list_in(game)] {
+      expect screen.contains("4 in 90") and screen.contains("Bests not saved")
+    }
+
+    expect read_file("bests") == "not a list of bests\n"
+  })
+}
+
+test "no saved best is lost when two games arrive at once, whatever fails" with scenarios {
+  set_time_limit(120s)
+  scenarios.run(main.main, autostart: false, () => {
+    write_file("bests", `{"by_town":[[1,{"friends":4,"beats":90}],[3,{"friends":5,"beats":200}]]}`)
+    games = [(1, 93), (29, 85)].map(((town, beats)) => {
+      game = start_game("--bests bests --town {town}")
+      _ = press(game, "\rp" + par_route_of(town)[..beats], "beat {beats}")
+      game
+    })
+
+    // Both are a step from the door.
+    simulate(() => {
+      for game in games { game.type_text(keys_for(">")) }
+      wait(10s)
+    })
+
+    list = list_in(start_game())
+    expect list.contains("  3  5 in 200") and not list.contains("Bests not saved")
+    expect list.contains("[ 1] 4 in 90") or list.contains("[ 1] 8 in 94")
+    for index, best in ["[ 1] 8 in 94", " 29  8 in 86"] {
+      ending = screen_of(games[index])
+      if ending.contains("New best!") and not ending.contains("Bests not saved") {
+        expect list.contains(best)
+      }
+    }
+  })
+}
