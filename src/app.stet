@@ -39,6 +39,11 @@ pub fn App.watch(edit self) {
 
 // Makes a move in the player's own walk, and records their score if it arrives.
 pub fn App.play(edit self, move: Move, file: Path?) {
+  claim @bests.is_no_worse_than(old @bests)
+  claim if (old @own.walk).has_arrived() or not @own.walk.has_arrived() {
+    identical(@bests, old @bests) and bests_file.save never called
+  }
+
   if @own.walk.has_arrived() { return }
   @own.play(move)
   if not @own.walk.has_arrived() { return }

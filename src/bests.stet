@@ -23,14 +23,40 @@ pub fn Bests.new() -> Bests { Bests { by_town: Map() } }
 
 pub fn Bests.of_town(self, town: TownNumber) -> Score? { @by_town.get(town) }
 
+// Every best among the others is here too, or has been bettered.
+pub spec fn Bests.is_no_worse_than(self, others: Bests) -> Bool {
+  every town: TownNumber {
+    if others.of_town(town) is some(other) {
+      @of_town(town) is some(best) and not other.is_better_than(best)
+    }
+  }
+}
+
 // Returns whether the score is the town's new best.
 pub fn Bests.record(edit self, town: TownNumber, score: Score) -> Bool {
+  claim result == match (old self).of_town(town) {
+    some(best) => score.is_better_than(best)
+    none => true
+  }
+
+  claim every any_town: TownNumber {
+    @of_town(any_town)
+      == if result and any_town == town { some(score) } else { (old self).of_town(any_town) }
+  }
+
+  claim @is_no_worse_than(old self)
+
   if @of_town(town) is some(best) and not score.is_better_than(best) { return false }
   @by_town[town] = score
   true
 }
 
 pub fn Bests.merged_with(self, others: Bests) -> Bests {
+  claim result.is_no_worse_than(self) and result.is_no_worse_than(others)
+  claim every town: TownNumber {
+    result.of_town(town) == @of_town(town) or result.of_town(town) == others.of_town(town)
+  }
+
   var merged = copy self
   for town, score in others.by_town { _ = merged.record(town, score) }
   merged

@@ -20,6 +20,14 @@ pub fn load(file: Path?) -> Bests? {
   parse(contents) catch _ { return none }
 }
 
+fn merged_contents(held: Bests, bests: Bests) -> Text {
+  claim json.try_decode<Bests>(result) is some(saved)
+    and saved.is_no_worse_than(held)
+    and saved.is_no_worse_than(bests)
+
+  json.encode(held.merged_with(bests))
+}
+
 // Adds these bests to the file's, and returns the ones that it held before. Returns none if it's
 // damaged, or can't be read or written. Games take turns, and each replaces the file in one step.
 pub fn save(file: Path?, bests: Bests) -> Bests? {
@@ -27,7 +35,7 @@ pub fn save(file: Path?, bests: Bests) -> Bests? {
   var held = Bests.new()
   io.update(path, wait: longest_wait, contents => {
     held = parse(contents)
-    json.encode(held.merged_with(bests)).into_bytes()
+    merged_contents(held, bests).into_bytes()
   }) catch _ {
     return none
   }

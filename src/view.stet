@@ -163,6 +163,8 @@ fn is_beat_due(outing: Outing) -> Bool {
 fn flat_shirt(edit app: App) {
   // Only starting over changes the walk, or the shirt that's part of it.
   claim if App.start_walk never called { identical(app.own.walk, old app.own.walk) }
+  claim identical(app.bests, old app.bests)
+  claim never uses files
 
   flat_view.show(app.own, best_remark(app))
   ui.spacer()
@@ -204,6 +206,9 @@ fn best_remark(app: App) -> Run? {
 }
 
 fn watch(edit app: App) {
+  claim identical(app, App { ..old app, activity: app.activity })
+  claim never uses files
+
   if edit app.activity is :watching(outing) {
     if outing.screen is :flat_shirt {
       watched_shirt(edit outing)
@@ -234,6 +239,10 @@ fn watched_shirt(edit outing: Outing) {
 }
 
 fn town_list(edit app: App, picked: TownNumber) {
+  claim if App.start_walk never called { identical(app.own, old app.own) }
+  claim identical(app.bests, old app.bests)
+  claim never uses files
+
   list_view.show(picked, app.bests)
   ui.spacer()
   key_line("arrows pick  enter set out  t back  q quit", is_unsaved: not app.are_bests_saved)
