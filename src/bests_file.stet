@@ -1,5 +1,6 @@
 // The file that bests are saved in, which several games may share. A file of none means that
 // there's nowhere to save.
+import file_details
 import io
 import json
 import ./bests { Bests }
@@ -10,10 +11,11 @@ const longest_wait = 2s
 // `contents` is none if the file is missing.
 fn parse(contents: [u8]?) -> Bests { json.decode_saved<Bests>(contents else return Bests.new()) }
 
-// Returns none if the file is damaged or can't be read.
+// Returns none if the file is damaged or can't be read. That includes a pipe or a device, which
+// might never end.
 pub fn load(file: Path?) -> Bests? {
   path = try file
-  contents = io.read(path) catch e {
+  contents = file_details.open_regular_file(path).read_all() catch e {
     return if e.reason is :missing { Bests.new() } else { none }
   }
 

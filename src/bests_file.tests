@@ -1,4 +1,3 @@
-import file_details
 import system { FakeDisk }
 import ./bests { Score }
 import ./towns { TownNumber }
@@ -59,4 +58,9 @@ test "nothing is saved without a file to save in" {
   expect load(none) is none and load("folder") is none
   expect save(none, one_best(1, 8, 94)) is none and save("folder", one_best(1, 8, 94)) is none
   expect save("missing/bests", one_best(1, 8, 94)) is none and Fs.files.is_empty()
+}
+
+test "a pipe is refused, and not waited for" {
+  file_details.make_pipe("pipe", 0o600)
+  expect load("pipe") is none and save("pipe", one_best(1, 8, 94)) is none
 }
