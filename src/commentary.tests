@@ -35,3 +35,8 @@ test "of clouds that come together, those that land are named" {
   expect describe(puffs, Pose { facing: :east }) == "Esha's orange + Water"
   expect describe(puffs, Pose { facing: :east, is_ducking: true }) == "Esha's orange on your chest"
 }
+
+test "c is named for what it will do" {
+  expect move_name(:duck_or_stand, Pose { facing: :east }) == "duck (c)"
+  expect move_name(:duck_or_stand, Pose { facing: :east, is_ducking: true }) == "stand up (c)"
+}

@@ -1,4 +1,6 @@
 // These try every town, and go by the town as it's played, and not by the stretches that made it.
+import codec
+import sha256
 import ./body { Approach, Pose }
 import ./clouds { drift_to, puff_at, puff_met }
 import ./friends { Friend }
@@ -54,6 +56,16 @@ fn friends_from_west(town: Town) -> List<Thrower> {
 }
 
 test "town 1 is the hometown, and its par is 94" { expect numbered(1) == hometown and par(1) == 94 }
+
+// Saved bests only make sense while this holds.
+test "every town and par is the same on every run" {
+  described = List.filled_by(40, index => {
+    town = numbered(index + 1)
+    "{town.rows} {town.throwers} {town.start} {par(index + 1)}"
+  })
+
+  expect codec.hex(sha256.sha256(described.join("\n")))[..16] == "3eadf4d0acc1572e"
+}
 
 test "no two towns share their streets, or their order of friends from west to east" {
   towns = List.filled_by(40, index => numbered(index + 1))

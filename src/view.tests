@@ -243,6 +243,7 @@ test "no square in any town is reached by two throwers' clouds from the same sid
     for x in 0..row.size {
       throwers = town.throwers.filter(each => drift_to(town, each, Spot { x, y }) is not none)
       expect Set.of(throwers.map(each => each.heading)).size == throwers.size
+      expect throwers.size <= 3  // The forecast's line has room to name three.
     }
   }
 }

@@ -1,5 +1,6 @@
 // Types into the built program, PROGRAM, on a terminal of its own, and checks what it draws.
 import exec
+import io
 import net
 import settings
 import tasks
@@ -37,6 +38,15 @@ fn main() {
   terminal.add(route.replace("^", "\x1b[A").replace("v", "\x1b[B").replace(">", "\x1b[C").bytes)
   wait_for(terminal, edit screen, "8 of 8 friends")
   wait_for(terminal, edit screen, "Totals: Charu")
+  wait_for(terminal, edit screen, "New best!")
+  if not io.read_text(".holi-bests").contains("94") { panic("the best wasn't saved") }
+
+  // Watch the whole par walk, and then look at the list.
+  terminal.add("w{" ".repeat(94)}".bytes)
+  wait_for(terminal, edit screen, "94 beats.  Watching")
+  terminal.add("wt".bytes)
+  wait_for(terminal, edit screen, "[ 1] 8 in 94 ★")
+  terminal.add("t".bytes)
 
   // Start over with Caps Lock on, and stand in Asha's powder until there are three pages of it.
   terminal.add("R{"\x1b[C".repeat(4)}{" ".repeat(7 * 39)}\t\x1b[CZZ".bytes)
