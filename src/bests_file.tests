@@ -64,3 +64,16 @@ test "a pipe is refused, and not waited for" {
   file_details.make_pipe("pipe", 0o600)
   expect load("pipe") is none and save("pipe", one_best(1, 8, 94)) is none
 }
+
+test "a save that's cut off or fails at any step leaves the old bests or the new ones" {
+  (before, added) = (one_best(1, 8, 94), one_best(2, 3, 99))
+  io.save("bests", sample)
+  step = each(0..20)
+  if each(true, false) { Disk.power_loss_after = step } else { Fs.failing_changes = [step] }
+  was_saved = save("bests", added) is not none
+  Disk.restart(each(0..10))
+
+  after = load("bests")
+  expect after == before.merged_with(added) or (after == before and not was_saved)
+  if step is 0 | 19 { expect was_saved == (step == 19) }  // The steps span the whole save.
+}
