@@ -1,5 +1,10 @@
 # Notes
 
+## Open question
+- Should u take back the step that arrives? It works on the flat shirt, and the ending is one, but
+  rule 5 says that once I arrive my shirt stays as it is. The ticket for u doesn't name that rule, so
+  the rule stands: after arriving, u does nothing and the key line leaves it out.
+
 ## Rules that must always hold
 1. Powder lands only on the parts of my shirt that face it and aren't sheltered.
 2. Every patch keeps the colors it received, in the order it received them.
@@ -16,6 +21,8 @@
 11. A saved best never gets worse or goes missing, even if two games share the file or one is killed
     while saving.
 12. Watching, or looking at the list, never changes my walk, my shirt or any best.
+13. Whatever I take back, my walk and my shirt are exactly those of a new walk that made only the
+    moves that remain.
 
 ## Other rules
 - The shirt has four sides of three patches each. Left and right are the wearer's.
@@ -57,6 +64,15 @@
   there, in that color, strongest first, and alphabetically if equal. A white patch has none.
 - At 80 by 24, the shirt, eight totals of five digits, a full page and the key line all fit.
 - A friend is "at risk" exactly when they count now, but wouldn't once the forecast clouds had landed.
+
+### Taking back
+- Every beat is one move, even one that passed by itself. Pausing, tab, picking and paging aren't.
+- u also puts back the line about what last happened, and leaves the picked patch picked.
+- There's no redo, and no way back into the walk before starting over or choosing a town.
+- On beat 0, u changes nothing, not even the screen or the pause, though the key line names it.
+- u does nothing on the welcome screen, on the list or while watching.
+- Taking back costs nothing: a walk is scored by the moves that remain.
+- There's no noticeable wait for u, even after 10,000 beats.
 
 ### Towns
 - No two of the 40 share their streets, or their order of friends from west to east.
