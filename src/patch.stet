@@ -19,6 +19,8 @@ pub fn Patch.receive(edit self, coat: Coat) {
   @coats.push(coat)
 }
 
+pub fn Patch.keep_oldest(edit self, count: Size) { @coats.truncate(count) }
+
 pub spec fn total(coats: [Coat], friend: Friend) -> Int {
   coats.sum(coat => if coat.giver == friend { coat.amount } else { 0 })
 }

@@ -1,4 +1,5 @@
 // The whole shirt: a patch for each part, and the friends who can still be seen on it.
+import arrays
 import ./body { Part, are_neighbors }
 import ./friends { Friend }
 import ./patch { Amount, Coat, Patch, is_strongest, powder_count, total }
@@ -14,6 +15,18 @@ pub fn Shirt.new() -> Shirt {
 }
 
 pub fn Shirt.at(self, part: Part) -> read Patch { @patches[Int(part)] }
+
+// Coats only go on the end of a patch's list, so their counts are enough to get an earlier shirt
+// back.
+pub type CoatCounts { by_part: [Size; part_count] }
+
+pub fn Shirt.coat_counts(self) -> CoatCounts {
+  CoatCounts { by_part: arrays.map(@patches, patch => patch.coats.size) }
+}
+
+pub fn Shirt.strip_to(edit self, counts: CoatCounts) {
+  for at in 0..part_count { @patches[at].keep_oldest(counts.by_part[at]) }
+}
 
 pub fn Shirt.dust(edit self, parts: [Part], giver: Friend, amount: Amount) {
   claim every part: Part {

@@ -4,7 +4,7 @@ import ./clouds { Puff, is_met, puffs_met }
 import ./friends { Friend }
 import ./grid { Direction, Spot }
 import ./patch { Coat, powder_count, total, water_count }
-import ./shirt { Shirt }
+import ./shirt { CoatCounts, Shirt }
 import ./town { Thrower, Town }
 
 // Each of these takes one beat.
@@ -25,12 +25,17 @@ pub fn move_for(mark: u8) -> Move {
   }
 }
 
+// How things stood before a move.
+data Footprint { spot: Spot, pose: Pose, coats: CoatCounts }
+
 pub type Walk {
   pub readonly town: Town,
   pub readonly spot: Spot,
   pub readonly pose: Pose = Pose { facing: :east },
   pub readonly beat: Int = 0,
   pub readonly shirt: Shirt = Shirt.new(),
+  // There's a footprint for each move, and the latest comes last.
+  trail: List<Footprint> = [],
 }
   claim @town.is_free(@spot)
 
@@ -209,6 +214,7 @@ pub fn Walk.play(edit self, move: Move) {
   claim (@spot.x - old @spot.x).abs() + (@spot.y - old @spot.y).abs() <= 1
 
   if @has_arrived() { return }
+  @trail.push(Footprint { spot: @spot, pose: @pose, coats: @shirt.coat_counts() })
   from = @spot
   match move {
     :step(direction) => if @town.is_free(@spot.toward(direction)) {
@@ -222,4 +228,17 @@ pub fn Walk.play(edit self, move: Move) {
 
   @beat += 1
   land_all(edit @shirt, puffs_met(@town, from, @spot, @beat), @pose)
+}
+
+// Arriving is final.
+pub fn Walk.can_take_back(self) -> Bool { @beat > 0 and not @has_arrived() }
+
+// Takes back the latest move, if there's one that can be.
+pub fn Walk.take_back(edit self) {
+  if not @can_take_back() { return }
+  footprint = @trail.pop() else panic("every beat left a footprint")
+  @spot = footprint.spot
+  @pose = footprint.pose
+  @beat -= 1
+  @shirt.strip_to(footprint.coats)
 }

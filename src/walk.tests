@@ -1,7 +1,8 @@
-import ./helpers { walked }
+import ./helpers { par_route_of, walked }
 import ./hometown { hometown }
 import ./patch { Coat }
 import ./town { Load }
+import ./towns { TownNumber }
 
 // The player starts at @, and Asha throws south every ten beats.
 const yard = Town.new(
@@ -123,4 +124,46 @@ test "water spreads the powder that landed before it on the same beat" {
     Coat { giver: :asha, amount: 4, source: :water },
     Coat { giver: :dev, amount: 4, source: :water },
   ]
+}
+
+test "nothing is taken back on beat 0, or after arriving" {
+  route = each("", "...>>v")
+  var walk = walked(yard, route)
+  walk.take_back()
+  expect not walk.can_take_back() and walk == walked(yard, route)
+}
+
+test "in every town, a walk can be taken back from the doorstep to the start" {
+  number = each(1..=40)
+  (town, route) = (towns.numbered(number), par_route_of(number))
+  var walk = walked(town, route[..route.size - 1])
+  for beats in reverse 0..route.size - 1 {
+    walk.take_back()
+    expect walk == walked(town, route[..beats])
+  }
+}
+
+// A choice of none takes a move back.
+test "whatever is taken back, the walk is that of the moves that remain" (
+  number: TownNumber,
+  progress: u8,
+  choices: List<Move?>,
+) {
+  town = towns.numbered(number)
+  opening = towns.par_walk(number)[..progress % towns.par(number)].map(move => some(move))
+  var walk = Walk.new(town), remaining = List<Move>()
+  for choice in opening + choices {
+    has_arrived = walk.has_arrived()
+    if choice is some(move) {
+      walk.play(move)
+      remaining.push(move)
+    } else {
+      walk.take_back()
+      if not has_arrived { _ = remaining.pop() }
+    }
+  }
+
+  var replayed = Walk.new(town)
+  for move in remaining { replayed.play(move) }
+  expect walk == replayed
 }
