@@ -8,6 +8,9 @@ import ./walk { Move, Walk }
 
 pub type Screen = welcome | street | flat_shirt
 
+// A line about what happened on this beat.
+pub data Report { beat: Int, text: Text }
+
 pub data Outing {
   town_number: TownNumber,
   walk: Walk,
@@ -17,18 +20,33 @@ pub data Outing {
   pages_back: Int = 0,
   // Whether the clouds hold still between moves, or drift on by themselves.
   is_step_by_step: Bool,
-  news: Text = "",
+  // Each change in the line about what last happened, oldest first.
+  reports: List<Report> = [],
 }
 
 pub fn Outing.new(town_number: TownNumber, screen: Screen, is_step_by_step: Bool) -> Outing {
   Outing { town_number, walk: Walk.new(towns.numbered(town_number)), screen, is_step_by_step }
 }
 
+pub fn Outing.news(self) -> Str { @reports.last()?.text else "" }
+
 pub fn Outing.play(edit self, move: Move) {
   before = copy @walk
   @walk.play(move)
-  if commentary.news(before, @walk) is some(news) { @news = news }
+  if commentary.news(before, @walk) is some(text) and text != @news() {
+    @reports.push(Report { beat: @walk.beat, text })
+  }
+
   if @walk.has_arrived() { @lay_shirt_flat() }
+}
+
+// Takes back the latest move, if there's one that can be, and gives the player time to think.
+pub fn Outing.take_back(edit self) {
+  if not @walk.can_take_back() { return }
+  if @reports.last()?.beat == @walk.beat { _ = @reports.pop() }
+  @walk.take_back()
+  @screen = :street
+  @is_step_by_step = true
 }
 
 // The move that the town's par walk makes after this many beats, or none if it has arrived by then.

@@ -74,6 +74,7 @@ const lessons = [
   ("≈≈", "Water makes the colors of neighboring patches run together."),
   ("A6+4", "Asha leads on this patch with 6, and a 4 is about to land."),
   ("p", "Pause. You can play on, and the clouds move only when you do."),
+  ("u", "Undo. Take back a move, as often as you like, until you arrive."),
 ]
 
 fn welcome(edit app: App) {
@@ -116,7 +117,7 @@ fn draw_street(outing: Outing, remarks: [Run]) {
     frame.put_row(0, 0, sign + remarks)
   })
 
-  ui.label(outing.news, style: marigold.on(backdrop), align: :center)
+  ui.label(outing.news(), style: marigold.on(backdrop), align: :center)
   ui.label(commentary.coming(outing.walk), align: :center)
   ui.row(gap: 2, padding: (1, 0), () => {
     (columns, rows) = Cut.small.size()
@@ -136,12 +137,15 @@ fn draw_street(outing: Outing, remarks: [Run]) {
 fn street(edit app: App, bests_file: Path?) {
   draw_street(app.own, [])
   ui.spacer()
-  key_line("arrows step  z x turn  c duck  space wait  {pause_key(app.own)}  tab shirt  q quit")
+  key_line(
+    "arrows step  z x turn  c duck  space wait  u undo  {pause_key(app.own)}  tab shirt  q quit"
+  )
 
   for (key, move) in move_keys {
     if is_pressed(key) { app.play(move, bests_file) }
   }
 
+  if is_pressed(:char('u')) { app.own.take_back() }
   take_tab_and_pause(edit app.own)
   if is_beat_due(app.own) { app.play(:wait, bests_file) }
 }
@@ -161,19 +165,26 @@ fn is_beat_due(outing: Outing) -> Bool {
 }
 
 fn flat_shirt(edit app: App) {
-  // Only starting over changes the walk, or the shirt that's part of it.
-  claim if App.start_walk never called { identical(app.own.walk, old app.own.walk) }
+  // Only starting over changes the walk, or the shirt that's part of it, or else taking back a move
+  // before arriving.
+  claim if App.start_walk never called
+      and (Outing.take_back never called or (old app.own.walk).has_arrived()) {
+    identical(app.own.walk, old app.own.walk)
+  }
+
   claim identical(app.bests, old app.bests)
   claim never uses files
 
   flat_view.show(app.own, best_remark(app))
   ui.spacer()
+  undo_key = if app.own.walk.has_arrived() { "" } else { "  u undo" }
   key_line(
-    "{flat_shirt_keys(app.own)}  r start over  t towns  w watch  q quit",
+    "{flat_shirt_keys(app.own)}{undo_key}  r restart  t towns  w watch  q quit",
     is_unsaved: app.own.walk.has_arrived() and not app.are_bests_saved,
   )
 
   take_flat_shirt_keys(edit app.own)
+  if is_pressed(:char('u')) { app.own.take_back() }
   if is_pressed(:char('r')) { app.start_walk(app.own.town_number) }
   if is_pressed(:char('w')) { app.watch() }
   if is_pressed(:char('t')) { app.open_list() }
