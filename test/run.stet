@@ -18,6 +18,12 @@ fn wait_for(terminal: net.Conn, edit screen: tui.Pane, text: Str) {
   }
 }
 
+// Keys go in batches, since the program stops reading them while its output isn't being read.
+fn press_100_times(terminal: net.Conn, edit screen: tui.Pane, key: Str, until_beat: Int) {
+  terminal.add(key.repeat(100).bytes)
+  wait_for(terminal, edit screen, "beat {until_beat}\n")
+}
+
 fn main() {
   program = settings.program("PROGRAM") else panic("PROGRAM isn't set")
   options = exec.Start {
@@ -52,6 +58,23 @@ fn main() {
   terminal.add("R{"\x1b[C".repeat(4)}{" ".repeat(7 * 39)}\t\x1b[CZZ".bytes)
   wait_for(terminal, edit screen, "32 later")
   wait_for(terminal, edit screen, "Totals: Asha 240")
+
+  // Stand there for 10,000 beats, and take them all back.
+  terminal.add("r{"\x1b[C".repeat(6)}{" ".repeat(94)}".bytes)
+  for hundreds in 2..=100 {
+    press_100_times(terminal, edit screen, " ", until_beat: hundreds * 100)
+  }
+
+  terminal.add("\t\x1b[C".bytes)
+  wait_for(terminal, edit screen, "Totals: Asha 8574")
+  press_100_times(terminal, edit screen, "u", until_beat: 9900)
+  terminal.add("\t".bytes)
+  wait_for(terminal, edit screen, "Totals: Asha 8484")
+  for hundreds in reverse 0..99 {
+    press_100_times(terminal, edit screen, "u", until_beat: hundreds * 100)
+  }
+
+  wait_for(terminal, edit screen, "Asha    not yet")
   terminal.add("Q".bytes)
 
   // Read to the end, since it can't end while the terminal's buffer is full.
