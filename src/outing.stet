@@ -42,6 +42,12 @@ pub fn Outing.play(edit self, move: Move) {
 
 // Takes back the latest move, if there's one that can be, and gives the player time to think.
 pub fn Outing.take_back(edit self) {
+  claim if old @walk.beat == 0 or (old @walk).has_arrived() {
+    identical(self, old self)
+  } else {
+    @walk.beat == old @walk.beat - 1 and @screen is :street and @is_step_by_step
+  }
+
   if not @walk.can_take_back() { return }
   if @reports.last()?.beat == @walk.beat { _ = @reports.pop() }
   @walk.take_back()

@@ -38,6 +38,11 @@ pub type Walk {
   trail: List<Footprint> = [],
 }
   claim @town.is_free(@spot)
+  claim @trail.size == @beat
+  claim every footprint in @trail { @town.is_free(footprint.spot) }
+  claim every method {
+    if (old self).has_arrived() { identical(self, old self) }
+  }
 
 pub fn Walk.new(take town: Town) -> Walk {
   require town.is_free(town.start)
@@ -235,10 +240,30 @@ pub fn Walk.can_take_back(self) -> Bool { @beat > 0 and not @has_arrived() }
 
 // Takes back the latest move, if there's one that can be.
 pub fn Walk.take_back(edit self) {
+  claim if old @beat == 0 { identical(self, old self) }
+  claim if old @beat > 0 and not (old self).has_arrived() { @beat == old @beat - 1 }
+
+  // Taking back never adds a color, or disturbs the ones that remain.
+  claim every part: Part {
+    @shirt.at(part).coats.is_prefix_of((old @shirt).at(part).coats)
+  }
+
   if not @can_take_back() { return }
   footprint = @trail.pop() else panic("every beat left a footprint")
   @spot = footprint.spot
   @pose = footprint.pose
   @beat -= 1
   @shirt.strip_to(footprint.coats)
+}
+
+// The game never calls this. Its claim proves that taking back a move that didn't arrive leaves no
+// trace of it. That includes the trail, so the move before can be taken back in just the same way.
+pub fn leaves_no_trace(start: Walk, move: Move) -> ProofOnly<Bool> {
+  claim result
+
+  var walk = copy start
+  walk.play(move)
+  if walk.has_arrived() { return proof_only(true) }
+  walk.take_back()
+  proof_only(identical(walk, start))
 }
