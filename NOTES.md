@@ -67,6 +67,8 @@
 
 ### Taking back
 - Every beat is one move, even one that passed by itself. Pausing, tab, picking and paging aren't.
+- A move that's taken back was never made, so its colors were never received (rule 2). Like r, u on
+  the flat shirt is more than looking (rule 10).
 - u also puts back the line about what last happened, and leaves the picked patch picked.
 - There's no redo, and no way back into the walk before starting over or choosing a town.
 - On beat 0, u changes nothing, not even the screen or the pause, though the key line names it.
