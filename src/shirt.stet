@@ -1,5 +1,4 @@
 // The whole shirt: a patch for each part, and the friends who can still be seen on it.
-import arrays
 import ./body { Part, are_neighbors }
 import ./friends { Friend }
 import ./patch { Amount, Coat, Patch, is_strongest, powder_count, total }
@@ -21,7 +20,9 @@ pub fn Shirt.at(self, part: Part) -> read Patch { @patches[Int(part)] }
 pub type CoatCounts { by_part: [Size; part_count] }
 
 pub fn Shirt.coat_counts(self) -> CoatCounts {
-  CoatCounts { by_part: arrays.map(@patches, patch => patch.coats.size) }
+  var by_part: [Size; part_count] = [0; part_count]
+  for at in 0..part_count { by_part[at] = @patches[at].coats.size }
+  CoatCounts { by_part }
 }
 
 pub fn Shirt.strip_to(edit self, counts: CoatCounts) {
