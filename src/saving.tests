@@ -1,25 +1,8 @@
 // These tests run the real main as several processes that share one simulated disk.
-import extra/tui
-import server/scenarios { HostProcess, becomes_true, read_file, start_command, wait, write_file }
+import server/scenarios { HostProcess, read_file, wait, write_file }
 import ./helpers { careless_route, keys_for, par_route_of, winning_route }
 import ./main
-
-fn screen_of(game: HostProcess) -> Text {
-  var pane = tui.Pane.new(80, 24, 0)
-  _ = pane.push(game.terminal_output().bytes)
-  pane.frame(0).text()
-}
-
-// Presses the keys, and returns the screen once it shows this text.
-fn press(game: HostProcess, keys: Str, text: Str) -> Text {
-  game.type_text(keys_for(keys))
-  expect becomes_true(5s, () => screen_of(game).contains(text))
-  screen_of(game)
-}
-
-fn start_game(arguments: Str = "--bests bests") -> HostProcess {
-  start_command(arguments, has_terminal: true)
-}
+import ./processes { press, screen_of, start_game }
 
 fn list_in(game: HostProcess) -> Text { press(game, "t", "Choose a town") }
 

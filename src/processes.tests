@@ -1,0 +1,23 @@
+// Helpers for tests that run the real main as a process on a simulated machine.
+import extra/tui
+import server/scenarios { HostProcess, becomes_true, start_command }
+import ./helpers { keys_for }
+
+pub fn start_game(arguments: Str = "--bests bests") -> HostProcess {
+  start_command(arguments, has_terminal: true)
+}
+
+pub fn frame_of(game: HostProcess) -> tui.Frame {
+  var pane = tui.Pane.new(80, 24, 0)
+  _ = pane.push(game.terminal_output().bytes)
+  pane.frame(0)
+}
+
+pub fn screen_of(game: HostProcess) -> Text { frame_of(game).text() }
+
+// Presses the keys, and returns the screen once it shows this text.
+pub fn press(game: HostProcess, keys: Str, text: Str) -> Text {
+  game.type_text(keys_for(keys))
+  expect becomes_true(5s, () => screen_of(game).contains(text))
+  screen_of(game)
+}
