@@ -23,6 +23,7 @@
 12. Watching, or looking at the list, never changes my walk, my shirt or any best.
 13. Whatever I take back, my walk and my shirt are exactly those of a new walk that made only the
     moves that remain.
+14. Where TERM says 256 colors and color isn't turned off, all eight friends' colors differ.
 
 ## Other rules
 - The shirt has four sides of three patches each. Left and right are the wearer's.
@@ -31,7 +32,7 @@
 - Every move takes one beat, even a step that's blocked. Unless the game is paused, a beat also
   passes after 0.6 s with no move. There's no time limit, and you may walk back.
 - Every letter key works in upper case as it does in lower case, on every screen.
-- The game needs 256 colors.
+- Outside tmux, a TERM such as `screen-256color` gets 256 colors even if COLORTERM says true color.
 - While the game is paused, the street screen shows "Paused", which hides nothing else.
 - Starting over stays in the same town. That and choosing a town leave a paused game paused.
 - Time stops on the welcome screen, on the flat shirt, on the list of towns and while the terminal

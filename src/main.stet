@@ -2,6 +2,7 @@
 //
 // Runs the game on the terminal until the player quits.
 import cli
+import colors { ColorSupport }
 import io
 import screen_io { ScreenIo }
 import settings
@@ -23,12 +24,19 @@ Options is cli.Cli { town as "--town N", bests as "--bests FILE" }
 // How long the program has to finish after a signal such as SIGTERM.
 const time_to_stop = 5s
 
+// std takes GNU screen to have 16 colors, even if TERM says 256.
+fn terminal_colors() -> ColorSupport {
+  detected = terminal.palette(:output)
+  says_256 = Env.get("TERM") is some(name) and name.contains("256color")
+  if detected is :ansi16 and says_256 { :ansi256 } else { detected }
+}
+
 // Takes over the terminal, runs the view until it ends, and then puts the terminal back.
 fn run_on_screen(edit app: App, file: Path?) -> ui.Ending {
   (ending, received) = terminal.full_screen(time_to_stop, screen => with ScreenIo = screen.io() {
     ui.run(
       edit app,
-      ui.Options { uses_mouse: false },
+      ui.Options { uses_mouse: false, palette: terminal_colors() },
       (edit draft, edit provider) => with ui.View = edit provider { view.show(edit draft, file) },
     )
   })
