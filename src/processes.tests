@@ -21,3 +21,7 @@ pub fn press(game: HostProcess, keys: Str, text: Str) -> Text {
   expect becomes_true(5s, () => screen_of(game).contains(text))
   screen_of(game)
 }
+
+pub fn list_in(game: HostProcess) -> Text { press(game, "t", "Choose a town") }
+
+pub fn arrive(game: HostProcess, route: Str) -> Text { press(game, "\rp" + route, "Arrived") }

@@ -1,12 +1,8 @@
 // These tests run the real main as several processes that share one simulated disk.
-import server/scenarios { HostProcess, read_file, wait, write_file }
+import server/scenarios { read_file, wait, write_file }
 import ./helpers { careless_route, keys_for, par_route_of, winning_route }
 import ./main
-import ./processes { press, screen_of, start_game }
-
-fn list_in(game: HostProcess) -> Text { press(game, "t", "Choose a town") }
-
-fn arrive(game: HostProcess, route: Str) -> Text { press(game, "\rp" + route, "Arrived") }
+import ./processes { arrive, list_in, press, screen_of, start_game }
 
 test "a best is saved on arriving, in the home folder unless --bests names a file" with scenarios {
   (arguments, file) = each(("", "/home/me/.holi-bests"), ("--bests mine", "mine"))
