@@ -43,6 +43,14 @@ pub const route_to_second_jet = route_to_first_jet + ">>>"
 pub const careless_route =
   "^>>>>>>>>>>>>>>>>>>>>>>>v>>>>>>>>v>>>>>>>>>>>>>>>^>>>>>>>>>" + "^>>>>>>>>>>>>>>>^>>>>>>>v>>>>v>"
 
+// This arrives with 4 in 90 too.
+pub const short_route =
+  ">>>>>>>>>>>>>>>>^>>>>>>>>v>>>>>>>>^>>>>>>>>>>>>>>>>>>>>^>>>>>v>>>>>>>>>>>>>>>>>^>>>>>>>vv>"
+
+// A way through town 2 that arrives with 3 in 104.
+pub const town_2_route = ">>>>^^>>>>>>v>>>>>>v>>>>>>>^^>>>>>vv>>>^>>>>>>>>>>>>>>>>"
+  + "v>>>>>>>>>^>>>>>>>>v>>>^>>>>v>>>>>>>>>>>>>>>>>>>"
+
 // Whether there's a beat and a way to face on which this jet misses someone on a square.
 fn can_miss(town: Town, jet: Thrower, spot: Spot, is_ducking: Bool) -> Bool {
   for beat in 0..jet.period {
