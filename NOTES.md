@@ -18,8 +18,8 @@
 9. A patch's totals are the sums of its list. It's labeled with a friend exactly when their total is
    above every other one shown.
 10. Looking at the flat shirt never changes the walk or the shirt.
-11. A saved best never gets worse or goes missing, even if two games share the file or one is killed
-    while saving.
+11. A saved best never gets worse or goes missing, however I leave, and even if two games share the
+    file or one is killed while saving.
 12. Watching, or looking at the list, never changes my walk, my shirt or any best.
 13. Whatever I take back, my walk and my shirt are exactly those of a new walk that made only the
     moves that remain.
@@ -96,6 +96,11 @@
   A file that can be read but not written is found out on arriving.
 - Bests aren't saved if the file's folder is missing, if there's neither `--bests` nor a home folder,
   or if another game holds the file for 2 s.
+- If the latest arrival's save failed, leaving tries it once more by the same rules: at q on any
+  screen, Ctrl-C, SIGTERM, SIGINT, SIGQUIT or closing the terminal. Otherwise leaving touches no file.
+- If that fails too, `holi: bests not saved` goes to standard error once the terminal is put back.
+  The exit status is the same either way.
+- The game's screen stays up during that save. A signal then lets it finish, and ends the game after.
 
 ### Watching
 - The watched walk has its own pause, picked patch and page. On its flat shirt, time stops and space

@@ -8,11 +8,14 @@ import ./walk { Move }
 // The player's own outing is set aside while they choose a town, or watch its par walk.
 pub type Activity = playing | choosing(picked: TownNumber) | watching(Outing)
 
+// How the latest use of the file of bests went, which is the load at the start or else a save.
+pub type FileState = fine | load_failed | save_failed
+
 pub data App {
   own: Outing,
   activity: Activity = :playing,
   bests: Bests,
-  are_bests_saved: Bool,
+  file_state: FileState,
   // Whether the player's latest arrival set a best.
   is_new_best: Bool = false,
 }
@@ -22,7 +25,7 @@ pub fn App.new(town: TownNumber, saved: Bests?) -> App {
   App {
     own: Outing(town, :welcome, is_step_by_step: false),
     bests: saved else Bests.new(),
-    are_bests_saved: saved is not none,
+    file_state: if saved is none { :load_failed } else { :fine },
   }
 }
 
@@ -55,10 +58,19 @@ pub fn App.play(edit self, move: Move, file: Path?) {
 fn App.record(edit self, town: TownNumber, score: Score, file: Path?) {
   var to_save = copy @bests
   _ = to_save.record(town, score)
-  held = bests_file.save(file, to_save)
-  @are_bests_saved = held is not none
+  held = @save(to_save, file)
 
   // To be new, the score also has to beat what other games have saved.
   if held is some(others) { @bests = @bests.merged_with(others) }
   @is_new_best = @bests.record(town, score)
+}
+
+pub fn App.retry_failed_save(edit self, file: Path?) {
+  if @file_state is :save_failed { _ = @save(@bests, file) }
+}
+
+fn App.save(edit self, bests: Bests, file: Path?) -> Bests? {
+  held = bests_file.save(file, bests)
+  @file_state = if held is none { :save_failed } else { :fine }
+  held
 }

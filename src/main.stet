@@ -31,19 +31,32 @@ fn terminal_colors() -> ColorSupport {
   if detected is :ansi16 and says_256 { :ansi256 } else { detected }
 }
 
-// Takes over the terminal, runs the view until it ends, and then puts the terminal back.
-fn run_on_screen(edit app: App, file: Path?) -> ui.Ending {
+fn run_until_left(edit app: App, file: Path?) -> ui.Ending {
+  ending = ui.run(
+    edit app,
+    ui.Options { uses_mouse: false, palette: terminal_colors() },
+    (edit draft, edit provider) => with ui.View = edit provider { view.show(edit draft, file) },
+  )
+
+  // This comes before the terminal is put back, since a signal or a second Ctrl-C would then end
+  // the program partway through. It's a cleanup because a signal cancels this task.
+  as_cleanup(() => app.retry_failed_save(file))
+  ending
+}
+
+// Takes over the terminal, runs the game, puts the terminal back, and returns the exit status.
+fn run_on_screen(edit app: App, file: Path?) -> u8 {
   (ending, received) = terminal.full_screen(time_to_stop, screen => with ScreenIo = screen.io() {
-    ui.run(
-      edit app,
-      ui.Options { uses_mouse: false, palette: terminal_colors() },
-      (edit draft, edit provider) => with ui.View = edit provider { view.show(edit draft, file) },
-    )
+    run_until_left(edit app, file)
   })
 
   // If a signal stopped the program, it exits by that signal once main has returned.
   if received is some(signal) { Signals.exit_with_signal(signal) }
-  ending
+
+  match ending {
+    :quit => 0
+    :interrupted => 130  // as a shell reports Ctrl-C
+  }
 }
 
 // Returns none if no file is given and there's no usable home folder.
@@ -56,12 +69,10 @@ pub fn main() -> u8 {
   options = cli.read<Options>("holi") catch e { return cli.report(e) }
   file = bests_path(options)
   var app = App.new(options.town, bests_file.load(file))
-  ending = run_on_screen(edit app, file) catch e {
-    return io.report(1, "holi: can't use the terminal: {e}")
+  status = run_on_screen(edit app, file) catch e {
+    io.report(1, "holi: can't use the terminal: {e}")
   }
 
-  match ending {
-    :quit => 0
-    :interrupted => 130  // as a shell reports Ctrl-C
-  }
+  if app.file_state is :save_failed { Log.line("holi: bests not saved") }
+  status
 }

@@ -180,7 +180,7 @@ fn flat_shirt(edit app: App) {
   undo_key = if app.own.walk.has_arrived() { "" } else { "  u undo" }
   key_line(
     "{flat_shirt_keys(app.own)}{undo_key}  r restart  t towns  w watch  q quit",
-    is_unsaved: app.own.walk.has_arrived() and not app.are_bests_saved,
+    is_unsaved: app.own.walk.has_arrived() and app.file_state is not :fine,
   )
 
   take_flat_shirt_keys(edit app.own)
@@ -256,7 +256,7 @@ fn town_list(edit app: App, picked: TownNumber) {
 
   list_view.show(picked, app.bests)
   ui.spacer()
-  key_line("arrows pick  enter set out  t back  q quit", is_unsaved: not app.are_bests_saved)
+  key_line("arrows pick  enter set out  t back  q quit", is_unsaved: app.file_state is not :fine)
 
   for (key, move) in move_keys {
     if move is :step(direction) and is_pressed(key) {
