@@ -1,8 +1,10 @@
 // These tests run the real main as several processes that share one simulated disk.
-import server/scenarios { read_file, wait, write_file }
-import ./helpers { careless_route, keys_for, par_route_of, winning_route }
+import server/scenarios { read_file, set_disk_fault, wait, write_file }
+import ./helpers {
+  careless_route, keys_for, par_route_of, short_route, town_2_route, winning_route,
+}
 import ./main
-import ./processes { arrive, list_in, press, screen_of, start_game }
+import ./processes { arrive, hold_file, list_in, press, screen_of, start_game }
 
 test "a best is saved on arriving, in the home folder unless --bests names a file" with scenarios {
   (arguments, file) = each(("", "/home/me/.holi-bests"), ("--bests mine", "mine"))
@@ -77,5 +79,42 @@ test "no saved best is lost when two games arrive at once, whatever fails" with 
         expect list.contains(best)
       }
     }
+  })
+}
+
+test "a worse walk isn't cheered when the file can be read but not written" with scenarios {
+  (theirs, mine, remark) = each(
+    (winning_route, short_route, "Best: 8 in 94 ★"),
+    (winning_route, winning_route, "Best: 8 in 94 ★"),
+    (short_route, winning_route, "New best! 8 in 94 ★"),
+  )
+  scenarios.run(main.main, autostart: false, () => {
+    game = start_game("--bests bests --town 2")
+    set_disk_fault(:full)
+    _ = arrive(game, town_2_route)
+    set_disk_fault(:ok)
+    _ = arrive(start_game(), theirs)
+    set_disk_fault(:full)
+
+    ending = press(game, "t^\r" + mine, "Town 1, par 94. Arrived")
+    expect ending.contains(remark) and ending.contains("Bests not saved")
+    list = list_in(game)
+    expect list.contains("[ 1] 8 in 94 ★") and list.contains("  2  3 in 104")
+  })
+}
+
+test "a worse walk isn't cheered while another game holds the file" with scenarios {
+  scenarios.run(main.main, autostart: false, () => {
+    game = start_game()
+    _ = press(game, "\rp" + short_route[..89], "beat 89")
+    _ = arrive(start_game(), winning_route)
+    hold_file("bests")
+
+    game.type_text(keys_for(">"))
+    wait(2100ms)
+    ending = screen_of(game)
+    expect ending.contains("Best: 8 in 94 ★") and ending.contains("Bests not saved")
+    game.type_text("q")
+    expect game.wait_for_exit(2100ms) == 0 and screen_of(game).trim() == "holi: bests not saved"
   })
 }
