@@ -118,3 +118,15 @@ test "a worse walk isn't cheered while another game holds the file" with scenari
     expect game.wait_for_exit(2100ms) == 0 and screen_of(game).trim() == "holi: bests not saved"
   })
 }
+
+test "a best that's saved while I wait for my turn counts, even if my save fails" with scenarios {
+  scenarios.run(main.main, autostart: false, () => {
+    game = start_game()
+    _ = press(game, "\rp" + short_route[..89], "beat 89")
+    hold_file("bests")
+    wait(7s)
+    set_disk_fault(:full)
+    list = press(game, ">t", "Choose a town")
+    expect list.contains("  2  3 in 104") and list.contains("Bests not saved")
+  })
+}
