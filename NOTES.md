@@ -24,6 +24,8 @@
 13. Whatever I take back, my walk and my shirt are exactly those of a new walk that made only the
     moves that remain.
 14. Where TERM says 256 colors and color isn't turned off, all eight friends' colors differ.
+15. "New best!" shows exactly when my score beats both the best that the game knew and the one that
+    could be read from the file as I arrived.
 
 ## Other rules
 - The shirt has four sides of three patches each. Left and right are the wearer's.
@@ -90,7 +92,9 @@
 ### Bests
 - Only my own arriving sets a best, even with no friends. More friends is better, then fewer beats.
 - The file is read when the game starts and on each arrival, so that's when another game's bests
-  show up. "New best!" has to beat those too.
+  show up, on the ending and in the list. They count whether or not the save works, and so do any
+  that are found when its turn comes. If the file is damaged or can't be read, the game goes by the
+  bests that it knows.
 - A file is damaged if it isn't in the game's format, is empty, or has a number out of range.
 - Every arrival tries to save all of this run's bests, and "Bests not saved" goes once that works.
   A file that can be read but not written is found out on arriving.

@@ -58,10 +58,10 @@ pub fn App.play(edit self, move: Move, file: Path?) {
 fn App.record(edit self, town: TownNumber, score: Score, file: Path?) {
   var to_save = copy @bests
   _ = to_save.record(town, score)
-  held = @save(to_save, file)
+  found = @save(to_save, file)
 
   // To be new, the score also has to beat what other games have saved.
-  if held is some(others) { @bests = @bests.merged_with(others) }
+  @bests = @bests.merged_with(found)
   @is_new_best = @bests.record(town, score)
 }
 
@@ -69,8 +69,9 @@ pub fn App.retry_failed_save(edit self, file: Path?) {
   if @file_state is :save_failed { _ = @save(@bests, file) }
 }
 
-fn App.save(edit self, bests: Bests, file: Path?) -> Bests? {
-  held = bests_file.save(file, bests)
-  @file_state = if held is none { :save_failed } else { :fine }
-  held
+// Returns the bests that were found in the file.
+fn App.save(edit self, bests: Bests, file: Path?) -> Bests {
+  attempt = bests_file.save(file, bests)
+  @file_state = if attempt.is_saved { :fine } else { :save_failed }
+  attempt.found
 }

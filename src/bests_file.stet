@@ -30,17 +30,24 @@ fn merged_contents(held: Bests, bests: Bests) -> Text {
   json.encode(held.merged_with(bests))
 }
 
-// Adds these bests to the file's, and returns the ones that it held before. Returns none if it's
-// damaged, or can't be read or written. Games take turns, and each replaces the file in one step.
-pub fn save(file: Path?, bests: Bests) -> Bests? {
-  path = try file
-  var held = Bests.new()
+pub data Attempt {
+  // The bests that could be read from the file before it was written, whether or not that worked.
+  found: Bests,
+  is_saved: Bool,
+}
+
+// Adds these bests to the file's, unless it's damaged, or can't be read or written. Games take
+// turns, and each replaces the file in one step.
+pub fn save(file: Path?, bests: Bests) -> Attempt {
+  // Reading needs no turn, so it comes first too, in case this game never gets one.
+  var found = load(file) else Bests.new()
+  path = file else return Attempt { found, is_saved: false }
   io.update(path, wait: longest_wait, contents => {
-    held = parse(contents)
-    merged_contents(held, bests).into_bytes()
+    found = found.merged_with(parse(contents))
+    merged_contents(found, bests).into_bytes()
   }) catch _ {
-    return none
+    return Attempt { found, is_saved: false }
   }
 
-  held
+  Attempt { found, is_saved: true }
 }

@@ -10,17 +10,20 @@ fn one_best(town: TownNumber, friends: Int, beats: Int) -> Bests {
   bests
 }
 
+const refused = Attempt { found: Bests.new(), is_saved: false }
+
 const sample = `{"by_town":[[1,{"friends":8,"beats":94}]]}`
 
 test "a missing file means no bests yet, and only saving makes it" {
   expect load("bests") == Bests.new() and Fs.files.is_empty()
-  expect save("bests", one_best(1, 8, 94)) == Bests.new()
+  expect save("bests", one_best(1, 8, 94)) == Attempt { found: Bests.new(), is_saved: true }
   expect Fs.files.keys() == ["bests"] and io.read_text("bests") == sample
 }
 
 test "saving keeps the file's other towns, and its better results" {
   Fs.write_file("bests", sample)
-  expect save("bests", one_best(1, 4, 90).merged_with(one_best(2, 3, 99))) == one_best(1, 8, 94)
+  expect save("bests", one_best(1, 4, 90).merged_with(one_best(2, 3, 99)))
+    == Attempt { found: one_best(1, 8, 94), is_saved: true }
   expect load("bests") == one_best(1, 8, 94).merged_with(one_best(2, 3, 99))
 }
 
@@ -36,7 +39,7 @@ test "a damaged file is left untouched" {
     sample.replace("]]", `],[1,{"friends":2,"beats":99}]]`),
   )
   Fs.write_file("bests", damaged)
-  expect load("bests") is none and save("bests", one_best(2, 8, 99)) is none
+  expect load("bests") is none and save("bests", one_best(2, 8, 99)) == refused
   expect io.read_text("bests") == damaged
 }
 
@@ -50,19 +53,21 @@ test "a file that can't be read, or can't be written, is left untouched" {
   io.save("bests", sample)
   file_details.chmod("bests", mode)
   expect (load("bests") is not none) == is_readable
-  expect save("bests", one_best(2, 8, 99)) is none and Fs.files.get("bests")?.utf8() == sample
+  found = if is_readable { one_best(1, 8, 94) } else { Bests.new() }
+  expect save("bests", one_best(2, 8, 99)) == Attempt { found, is_saved: false }
+  expect Fs.files.get("bests")?.utf8() == sample
 }
 
 test "nothing is saved without a file to save in" {
   io.make_folders("folder")
   expect load(none) is none and load("folder") is none
-  expect save(none, one_best(1, 8, 94)) is none and save("folder", one_best(1, 8, 94)) is none
-  expect save("missing/bests", one_best(1, 8, 94)) is none and Fs.files.is_empty()
+  expect save(none, one_best(1, 8, 94)) == refused and save("folder", one_best(1, 8, 94)) == refused
+  expect save("missing/bests", one_best(1, 8, 94)) == refused and Fs.files.is_empty()
 }
 
 test "a pipe is refused, and not waited for" {
   file_details.make_pipe("pipe", 0o600)
-  expect load("pipe") is none and save("pipe", one_best(1, 8, 94)) is none
+  expect load("pipe") is none and save("pipe", one_best(1, 8, 94)) == refused
 }
 
 test "a save that's cut off or fails at any step leaves the old bests or the new ones" {
@@ -70,7 +75,7 @@ test "a save that's cut off or fails at any step leaves the old bests or the new
   io.save("bests", sample)
   step = each(0..20)
   if each(true, false) { Disk.power_loss_after = step } else { Fs.failing_changes = [step] }
-  was_saved = save("bests", added) is not none
+  was_saved = save("bests", added).is_saved
   Disk.restart(each(0..10))
 
   after = load("bests")
