@@ -56,6 +56,16 @@ pub fn App.play(edit self, move: Move, file: Path?) {
 }
 
 fn App.record(edit self, town: TownNumber, score: Score, file: Path?) {
+  // A best is new exactly when it beats both the game's and the file's, even if it isn't saved.
+  claim bests_file.save.calls.size == 1
+  claim every bests_file.save returned attempt {
+    @is_new_best
+      == ((old @bests).is_beaten_by(town, score) and attempt.found.is_beaten_by(town, score))
+  }
+
+  // Nothing is listed as a best when the file was seen to have a better one.
+  claim every bests_file.save returned attempt { @bests.is_no_worse_than(attempt.found) }
+
   var to_save = copy @bests
   _ = to_save.record(town, score)
   found = @save(to_save, file)
@@ -66,6 +76,9 @@ fn App.record(edit self, town: TownNumber, score: Score, file: Path?) {
 }
 
 pub fn App.retry_failed_save(edit self, file: Path?) {
+  claim bests_file.save.calls.size == if old @file_state is :save_failed { 1 } else { 0 }
+  claim before bests_file.save(_, bests) { bests.is_no_worse_than(old @bests) }
+
   if @file_state is :save_failed { _ = @save(@bests, file) }
 }
 

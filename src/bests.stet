@@ -32,6 +32,10 @@ pub spec fn Bests.is_no_worse_than(self, others: Bests) -> Bool {
   }
 }
 
+pub spec fn Bests.is_beaten_by(self, town: TownNumber, score: Score) -> Bool {
+  if @of_town(town) is some(best) { score.is_better_than(best) }
+}
+
 // Returns whether the score is the town's new best.
 pub fn Bests.record(edit self, town: TownNumber, score: Score) -> Bool {
   claim result == match (old self).of_town(town) {
