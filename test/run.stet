@@ -24,12 +24,13 @@ fn press_100_times(terminal: net.Conn, edit screen: tui.Pane, key: Str, until_be
   wait_for(terminal, edit screen, "beat {until_beat}\n")
 }
 
-fn main() {
+// Starts the game and sets out, paused.
+fn set_out(home: Str) -> (exec.Child, net.ConnId, tui.Pane) {
   program = settings.program("PROGRAM") else panic("PROGRAM isn't set")
   options = exec.Start {
     input: :terminal,
     output: :terminal,
-    settings: [exec.any_env("HOME", ".")],  // The script starts in an empty folder.
+    settings: [exec.any_env("HOME", home)],
     rows: 24,
     columns: 80,
     input_permit: exec.any_input(),
@@ -41,8 +42,27 @@ fn main() {
   wait_for(terminal, edit screen, "enter set out")
   terminal.add("\rp".bytes)
   wait_for(terminal, edit screen, "@→")
+  (child, terminal, screen)
+}
+
+fn arrive(terminal: net.Conn, edit screen: tui.Pane) {
   terminal.add(route.replace("^", "\x1b[A").replace("v", "\x1b[B").replace(">", "\x1b[C").bytes)
   wait_for(terminal, edit screen, "8 of 8 friends")
+}
+
+fn close_terminal_after_failed_save() {
+  var (child, terminal, screen) = set_out("missing")
+  arrive(terminal, edit screen)
+  wait_for(terminal, edit screen, "Bests not saved")
+  io.make_folders("missing")
+  Net.close(terminal)
+  if not exec.wait_for_end(child) is :killed(1) { panic("it didn't end by SIGHUP") }
+  if not io.read_text("missing/.holi-bests").contains("94") { panic("the best wasn't saved") }
+}
+
+fn play_through() {
+  var (child, terminal, screen) = set_out(".")  // The script starts in an empty folder.
+  arrive(terminal, edit screen)
   wait_for(terminal, edit screen, "Totals: Charu")
   wait_for(terminal, edit screen, "New best!")
   if not io.read_text(".holi-bests").contains("94") { panic("the best wasn't saved") }
@@ -80,4 +100,9 @@ fn main() {
   // Read to the end, since it can't end while the terminal's buffer is full.
   while tasks.limit_waits(10s, () => terminal.next()) is not none {}
   if not exec.wait_for_end(child) is :exited(0) { panic("it didn't end cleanly") }
+}
+
+fn main() {
+  play_through()
+  close_terminal_after_failed_save()
 }
