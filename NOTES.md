@@ -1,10 +1,5 @@
 # Notes
 
-## Open question
-- Should u take back the step that arrives? It works on the flat shirt, and the ending is one, but
-  rule 5 says that once I arrive my shirt stays as it is. The ticket for u doesn't name that rule, so
-  the rule stands: after arriving, u does nothing and the key line leaves it out.
-
 ## Rules that must always hold
 1. Powder lands only on the parts of my shirt that face it and aren't sheltered.
 2. Every patch keeps the colors it received, in the order it received them.
@@ -76,6 +71,7 @@
 - There's no redo, and no way back into the walk before starting over or choosing a town.
 - On beat 0, u changes nothing, not even the screen or the pause, though the key line names it.
 - u does nothing on the welcome screen, on the list or while watching.
+- Arriving is final: u does nothing after it, and the key line leaves it out.
 - Taking back costs nothing: a walk is scored by the moves that remain.
 - There's no noticeable wait for u, even after 10,000 beats.
 
