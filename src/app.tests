@@ -2,7 +2,7 @@ import file_details
 import io
 import json
 import system { FakeDisk }
-import ./helpers { short_route }
+import ./test_helpers/routes { short_route }
 import ./walk { move_for }
 
 with Fs, Disk, FileInfo, FileControl = FakeDisk.new()

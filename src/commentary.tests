@@ -1,6 +1,6 @@
 import ./body { Approach }
-import ./helpers { walked }
 import ./hometown { hometown }
+import ./test_helpers/routes { walked }
 
 fn last_news(route: Str) -> Text? {
   news(walked(hometown, route[..route.size - 1]), walked(hometown, route))

@@ -1,6 +1,6 @@
-import ./helpers { route_to_first_jet, route_to_second_jet, walked, winning_route }
 import ./hometown { hometown }
 import ./patch { Coat }
+import ./test_helpers/routes { route_to_first_jet, route_to_second_jet, walked, winning_route }
 import ./walk { Move }
 
 test "the start is safe" { expect next_clouds(Walk.new(hometown)) is none }

@@ -1,5 +1,6 @@
 import ./friends { Friend }
-import ./helpers { can_avoid, careless_route, walked, winning_route }
+import ./test_helpers/dry_ways { can_avoid }
+import ./test_helpers/routes { careless_route, walked, winning_route }
 
 test "it's possible to arrive wearing every friend's color" {
   walk = walked(hometown, winning_route)

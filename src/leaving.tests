@@ -4,9 +4,10 @@ import io
 import server/scenarios {
   HostProcess, main_host, read_file, remove_file, set_disk_fault, wait, write_file,
 }
-import ./helpers { keys_for, par_route_of, short_route, town_2_route, winning_route }
 import ./main
-import ./processes { arrive, hold_file, list_in, press, screen_of, start_game }
+import ./test_helpers/key_codes { keys_for }
+import ./test_helpers/processes { arrive, hold_file, list_in, press, screen_of, start_game }
+import ./test_helpers/routes { par_route_of, short_route, town_2_route, winning_route }
 
 const file = "folder/bests"
 

@@ -1,10 +1,11 @@
 // These tests run the real main as several processes that share one simulated disk.
 import server/scenarios { read_file, set_disk_fault, wait, write_file }
-import ./helpers {
-  careless_route, keys_for, par_route_of, short_route, town_2_route, winning_route,
-}
 import ./main
-import ./processes { arrive, hold_file, list_in, press, screen_of, start_game }
+import ./test_helpers/key_codes { keys_for }
+import ./test_helpers/processes { arrive, hold_file, list_in, press, screen_of, start_game }
+import ./test_helpers/routes {
+  careless_route, par_route_of, short_route, town_2_route, winning_route,
+}
 
 test "a best is saved on arriving, in the home folder unless --bests names a file" with scenarios {
   (arguments, file) = each(("", "/home/me/.holi-bests"), ("--bests mine", "mine"))

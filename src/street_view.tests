@@ -1,5 +1,5 @@
-import ./helpers { walked, winning_route }
 import ./hometown { hometown }
+import ./test_helpers/routes { walked, winning_route }
 
 fn drawn(walk: Walk) -> Text {
   var frame = Frame.new((80, walk.town.rows.size))

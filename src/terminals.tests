@@ -2,7 +2,7 @@
 import extra/tui { Color }
 import server/scenarios { HostProcess }
 import ./main
-import ./processes { frame_of, press, start_game }
+import ./test_helpers/processes { frame_of, press, start_game }
 
 // The garlands and the list of friends both have a solid block of each friend's color.
 fn colors_of_friends(game: HostProcess) -> List<Color> {

@@ -2,10 +2,10 @@
 import codec
 import sha256
 import ./body { Approach, Pose }
-import ./clouds { drift_to, puff_at, puff_met }
+import ./clouds { drift_to, puff_at }
 import ./friends { Friend }
 import ./grid { Direction, Spot }
-import ./helpers { can_avoid }
+import ./test_helpers/dry_ways { can_avoid, can_pass_dry }
 import ./town { Load, Thrower }
 import ./walk { Walk }
 
@@ -151,23 +151,6 @@ fn named(name: Str, people: [Thrower]) -> Thrower {
 fn only_child(people: [Thrower]) -> Thrower {
   expect people.size == 1 and people[0].load is :water
   people[0]
-}
-
-// Searches every walk to the door, beat by beat, for one that never meets this child's water.
-fn can_pass_dry(town: Town, child: Thrower) -> Bool {
-  var seen = Set<(Spot, Int)>(), waiting: List<(Spot, Int)> = [(town.start, 0)]
-  while waiting.pop() is some((from, beat)) {
-    if town.tile(from) is :door { return true }
-    for to in Direction.all.map(direction => from.toward(direction)) + [from] {
-      next = (to, (beat + 1) % child.period)
-      if seen.has(next) or not town.is_free(to) { continue }
-      if puff_met(town, child, from, to, beat + 1) is not none { continue }
-      seen.add(next)
-      waiting.push(next)
-    }
-  }
-
-  false
 }
 
 test "every tip in a new town is true where it's shown" {

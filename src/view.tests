@@ -6,11 +6,12 @@ import ./bests_file
 import ./body { Approach, Side }
 import ./clouds { drift_to, full_strength }
 import ./grid { Spot }
-import ./helpers {
-  careless_route, ducking_route, keys_for, route_to_second_jet, walked, winning_route,
-}
 import ./hometown { hometown }
 import ./shirt { Shirt }
+import ./test_helpers/key_codes { keys_for }
+import ./test_helpers/routes {
+  careless_route, ducking_route, route_to_second_jet, walked, winning_route,
+}
 import ./town { Load, Thrower, Town }
 
 with Fs, Disk, FileInfo, FileControl = FakeDisk.new()

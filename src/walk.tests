@@ -1,6 +1,6 @@
-import ./helpers { par_route_of, walked }
 import ./hometown { hometown }
 import ./patch { Coat }
+import ./test_helpers/routes { par_route_of, walked }
 import ./town { Load }
 import ./towns { TownNumber }
 

@@ -1,7 +1,8 @@
 // Helpers for tests that run the real main as a process on a simulated machine.
 import extra/tui
 import server/scenarios { HostProcess, becomes_true, set_disk_fault, start_command, wait }
-import ./helpers { keys_for, town_2_route }
+import ./key_codes { keys_for }
+import ./routes { town_2_route }
 
 pub fn start_game(arguments: Str = "--bests bests") -> HostProcess {
   start_command(arguments, has_terminal: true)

@@ -1,0 +1,41 @@
+// Known ways through the towns. A route has a mark for each move: ^, >, v and < step, z and x turn,
+// c ducks or stands, and a dot waits.
+import ../town { Town }
+import ../towns { TownNumber }
+import ../walk { Walk, move_for }
+
+pub fn walked(town: Town, route: Str) -> Walk {
+  var walk = Walk.new(town)
+  for mark in route.bytes { walk.play(move_for(mark)) }
+  walk
+}
+
+pub fn par_route_of(town: TownNumber) -> Text {
+  towns.par_walk(town)
+    .flat_map(move => "^>v<zxc.".bytes.filter(mark => move_for(mark) == move))
+    .utf8_lossy()
+}
+
+// A way through the hometown that arrives with everyone's color.
+pub const winning_route = ">>>>>>>>>>>>>>>^>>>>>>>>>v>>>>>>>x>^>>>>>>>>>>>>>>>>>>>>"
+  + "v>>>>>>>>>^z>>>>>>>>>>^>>xc>>>v>>>>>v>"
+
+// This gets everyone too, in one beat more and without turning.
+pub const ducking_route = ">>>>>>>>>>>>>>>^>>>>>>>>>v>>>>>>>^>>>>>>>>c>>>>>>>>>v>>>>>c>>>vc."
+  + ">>>>>>>>>>>>>>>c^>>>>>>>>v>>^>"
+
+// These stop under the jets at the old arch, standing and facing south.
+pub const route_to_first_jet = winning_route[..66] + ">"
+pub const route_to_second_jet = route_to_first_jet + ">>>"
+
+// A way that never turns or ducks.
+pub const careless_route =
+  "^>>>>>>>>>>>>>>>>>>>>>>>v>>>>>>>>v>>>>>>>>>>>>>>>^>>>>>>>>>" + "^>>>>>>>>>>>>>>>^>>>>>>>v>>>>v>"
+
+// This arrives with 4 in 90 too.
+pub const short_route =
+  ">>>>>>>>>>>>>>>>^>>>>>>>>v>>>>>>>>^>>>>>>>>>>>>>>>>>>>>^>>>>>v>>>>>>>>>>>>>>>>>^>>>>>>>vv>"
+
+// A way through town 2 that arrives with 3 in 104.
+pub const town_2_route = ">>>>^^>>>>>>v>>>>>>v>>>>>>>^^>>>>>vv>>>^>>>>>>>>>>>>>>>>"
+  + "v>>>>>>>>>^>>>>>>>>v>>>^>>>>v>>>>>>>>>>>>>>>>>>>"
