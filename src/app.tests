@@ -2,7 +2,7 @@ import file_details
 import io
 import json
 import system { FakeDisk }
-import ./test_helpers/routes { short_route }
+import ./test_helpers/routes { careless_route }
 import ./walk { move_for }
 
 with Fs, Disk, FileInfo, FileControl = FakeDisk.new()
@@ -22,7 +22,7 @@ const rivals: List<Int?> = [none, 89, 90, 91]
 
 // Arrives in town 1 with 4 in 90, and expects it to be judged against just the bests that count.
 fn App.arrive_against(edit self, counted: [Int?]) {
-  for mark in short_route.bytes { @play(move_for(mark), "bests") }
+  for mark in careless_route.bytes { @play(move_for(mark), "bests") }
   to_beat = counted.filter_map(beats => beats)
   expect @is_new_best == to_beat.all(beats => 90 < beats)
   expect @bests.of_town(1)?.beats == (to_beat + [90]).min()

@@ -6,8 +6,10 @@ import server/scenarios {
 }
 import ./main
 import ./test_helpers/key_codes { keys_for }
-import ./test_helpers/processes { arrive, hold_file, list_in, press, screen_of, start_game }
-import ./test_helpers/routes { par_route_of, short_route, town_2_route, winning_route }
+import ./test_helpers/processes {
+  arrive, hold_file, list_in, press, screen_of, start_game, walk_to_doorstep,
+}
+import ./test_helpers/routes { careless_route, par_route_of, town_2_route, winning_route }
 
 const file = "folder/bests"
 
@@ -111,7 +113,7 @@ test "leaving saves all of this run's bests, and keeps another game's" with scen
   scenarios.run(main.main, autostart: false, () => {
     game = start_game("--bests {file} --town 2")
     _ = arrive(game, town_2_route)
-    _ = press(game, "t^\r" + short_route, "New best! 4 in 90")
+    _ = press(game, "t^\r" + careless_route, "New best! 4 in 90")
     _ = press(game, "r>>", "beat 2")
     make_folder()
     _ = arrive(start_game("--bests {file}"), winning_route)
@@ -127,7 +129,7 @@ test "a signal doesn't lose a best that's waiting for its turn, on arriving or o
   way = each(WayOut.sigterm, WayOut.hangup)
   scenarios.run(main.main, autostart: false, () => {
     game = start_game("--bests {file}")
-    _ = press(game, "\rp" + winning_route[..93], "beat 93")
+    walk_to_doorstep(game, winning_route)
     Obstacle.held.set_up()
 
     // The signal comes just before the file is free.
@@ -147,7 +149,7 @@ test "leaving makes no file if I haven't arrived, or if my latest save worked" w
     game = start_game("--bests {file}")
     expect list_in(game).contains("Bests not saved")
     if has_arrived {
-      expect arrive(game, short_route).contains("Bests not saved")
+      expect arrive(game, careless_route).contains("Bests not saved")
       Obstacle.damaged.clear()
       expect not press(game, "r" + winning_route, "8 in 94").contains("Bests not saved")
     }
@@ -161,7 +163,7 @@ test "no saved best is lost when two games save as they leave, whatever fails" w
   set_time_limit(120s)
   scenarios.run(main.main, autostart: false, () => {
     games = [start_game("--bests {file}"), start_game("--bests {file} --town 29")]
-    _ = arrive(games[0], short_route)
+    _ = arrive(games[0], careless_route)
     _ = arrive(games[1], par_route_of(29))
     write_file(file, `{"by_town":[[1,{"friends":8,"beats":94}],[3,{"friends":5,"beats":200}]]}`)
 

@@ -2,10 +2,10 @@
 import server/scenarios { read_file, set_disk_fault, wait, write_file }
 import ./main
 import ./test_helpers/key_codes { keys_for }
-import ./test_helpers/processes { arrive, hold_file, list_in, press, screen_of, start_game }
-import ./test_helpers/routes {
-  careless_route, par_route_of, short_route, town_2_route, winning_route,
+import ./test_helpers/processes {
+  arrive, hold_file, list_in, press, screen_of, start_game, walk_to_doorstep,
 }
+import ./test_helpers/routes { careless_route, par_route_of, town_2_route, winning_route }
 
 test "a best is saved on arriving, in the home folder unless --bests names a file" with scenarios {
   (arguments, file) = each(("", "/home/me/.holi-bests"), ("--bests mine", "mine"))
@@ -59,13 +59,13 @@ test "no saved best is lost when two games arrive at once, whatever fails" with 
   set_time_limit(120s)
   scenarios.run(main.main, autostart: false, () => {
     write_file("bests", `{"by_town":[[1,{"friends":4,"beats":90}],[3,{"friends":5,"beats":200}]]}`)
-    games = [(1, 93), (29, 85)].map(((town, beats)) => {
+    games = [1, 29].map(town => {
       game = start_game("--bests bests --town {town}")
-      _ = press(game, "\rp" + par_route_of(town)[..beats], "beat {beats}")
+      walk_to_doorstep(game, par_route_of(town))
       game
     })
 
-    // Both are a step from the door.
+    // Both par walks end with a step east.
     simulate(() => {
       for game in games { game.type_text(keys_for(">")) }
       wait(10s)
@@ -85,9 +85,9 @@ test "no saved best is lost when two games arrive at once, whatever fails" with 
 
 test "a worse walk isn't cheered when the file can be read but not written" with scenarios {
   (theirs, mine, remark) = each(
-    (winning_route, short_route, "Best: 8 in 94 ★"),
+    (winning_route, careless_route, "Best: 8 in 94 ★"),
     (winning_route, winning_route, "Best: 8 in 94 ★"),
-    (short_route, winning_route, "New best! 8 in 94 ★"),
+    (careless_route, winning_route, "New best! 8 in 94 ★"),
   )
   scenarios.run(main.main, autostart: false, () => {
     game = start_game("--bests bests --town 2")
@@ -107,7 +107,7 @@ test "a worse walk isn't cheered when the file can be read but not written" with
 test "a worse walk isn't cheered while another game holds the file" with scenarios {
   scenarios.run(main.main, autostart: false, () => {
     game = start_game()
-    _ = press(game, "\rp" + short_route[..89], "beat 89")
+    walk_to_doorstep(game, careless_route)
     _ = arrive(start_game(), winning_route)
     hold_file("bests")
 
@@ -123,7 +123,7 @@ test "a worse walk isn't cheered while another game holds the file" with scenari
 test "a best that's saved while I wait for my turn counts, even if my save fails" with scenarios {
   scenarios.run(main.main, autostart: false, () => {
     game = start_game()
-    _ = press(game, "\rp" + short_route[..89], "beat 89")
+    walk_to_doorstep(game, careless_route)
     hold_file("bests")
     wait(7s)
     set_disk_fault(:full)

@@ -10,7 +10,7 @@ import ./hometown { hometown }
 import ./shirt { Shirt }
 import ./test_helpers/key_codes { keys_for }
 import ./test_helpers/routes {
-  careless_route, ducking_route, route_to_second_jet, walked, winning_route,
+  careless_route, ducking_route, route_to_second_jet, to_doorstep, walked, winning_route,
 }
 import ./town { Load, Thrower, Town }
 
@@ -110,7 +110,8 @@ test "starting over leaves a paused game paused" {
 
 test "a paused game says so on a bright banner, which hides nothing" {
   var game = Game.new()
-  running = game.press(winning_route[..each(0, 30, 70, 93)])
+  route = to_doorstep(winning_route)
+  running = game.press(route[..each(0, 30, 70, route.size)])
   paused = game.press("p")
   expect not running.contains("Paused")
   expect game.style_of("Paused").background == marigold.color()
@@ -306,7 +307,7 @@ fn friends_in(screen: Str) -> List<Text> {
 
 test "the list of friends counts each one's patches" {
   var game = Game.new()
-  screen = game.press(winning_route[..93])
+  screen = game.press(to_doorstep(winning_route))
   expect friends_in(screen) == [
     "Asha  ✓ 1 patch",
     "Bilal ✓ 1 patch",
@@ -451,7 +452,7 @@ test "a list of exactly 16 has one page" {
 test "arriving shows the latest page, and you can still page after it" {
   var game = Game.new()
   route = ">>>>" + ".".repeat(7 * 24) + careless_route[..1] + careless_route[5..]
-  _ = game.press("p" + route[..route.size - 1] + "\t>z")
+  _ = game.press("p" + to_doorstep(route) + "\t>z")
   expect game.app.own.pages_back == 1
 
   latest = game.press("\t>")

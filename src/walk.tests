@@ -1,6 +1,6 @@
 import ./hometown { hometown }
 import ./patch { Coat }
-import ./test_helpers/routes { par_route_of, walked }
+import ./test_helpers/routes { par_route_of, to_doorstep, walked }
 import ./town { Load }
 import ./towns { TownNumber }
 
@@ -136,7 +136,7 @@ test "nothing is taken back on beat 0, or after arriving" {
 test "in every town, a walk can be taken back from the doorstep to the start" {
   number = each(1..=40)
   (town, route) = (towns.numbered(number), par_route_of(number))
-  var walk = walked(town, route[..route.size - 1])
+  var walk = walked(town, to_doorstep(route))
   for beats in reverse 0..route.size - 1 {
     walk.take_back()
     expect walk == walked(town, route[..beats])

@@ -2,7 +2,7 @@
 import extra/tui
 import server/scenarios { HostProcess, becomes_true, set_disk_fault, start_command, wait }
 import ./key_codes { keys_for }
-import ./routes { town_2_route }
+import ./routes { to_doorstep, town_2_route }
 
 pub fn start_game(arguments: Str = "--bests bests") -> HostProcess {
   start_command(arguments, has_terminal: true)
@@ -27,10 +27,15 @@ pub fn list_in(game: HostProcess) -> Text { press(game, "t", "Choose a town") }
 
 pub fn arrive(game: HostProcess, route: Str) -> Text { press(game, "\rp" + route, "Arrived") }
 
+pub fn walk_to_doorstep(game: HostProcess, route: Str) {
+  moves = to_doorstep(route)
+  _ = press(game, "\rp" + moves, "beat {moves.size}")
+}
+
 // Has another game hold the file for about 8 s from now, by saving 3 in 104 for town 2 very slowly.
 pub fn hold_file(file: Str) {
   holder = start_game("--bests {file} --town 2")
-  _ = press(holder, "\rp" + town_2_route[..103], "beat 103")
+  walk_to_doorstep(holder, town_2_route)
   set_disk_fault(:slow(8s))
   holder.type_text(keys_for(">"))
   wait(100ms)

@@ -10,13 +10,16 @@ pub fn walked(town: Town, route: Str) -> Walk {
   walk
 }
 
+// Stops a step from the door. On each of the routes named here, that step is to the east.
+pub fn to_doorstep(route: Str) -> Str { route[..route.size - 1] }
+
 pub fn par_route_of(town: TownNumber) -> Text {
   towns.par_walk(town)
     .flat_map(move => "^>v<zxc.".bytes.filter(mark => move_for(mark) == move))
     .utf8_lossy()
 }
 
-// A way through the hometown that arrives with everyone's color.
+// A way through the hometown that arrives with everyone's color, in its par of 94 beats.
 pub const winning_route = ">>>>>>>>>>>>>>>^>>>>>>>>>v>>>>>>>x>^>>>>>>>>>>>>>>>>>>>>"
   + "v>>>>>>>>>^z>>>>>>>>>>^>>xc>>>v>>>>>v>"
 
@@ -28,13 +31,9 @@ pub const ducking_route = ">>>>>>>>>>>>>>>^>>>>>>>>>v>>>>>>>^>>>>>>>>c>>>>>>>>>v
 pub const route_to_first_jet = winning_route[..66] + ">"
 pub const route_to_second_jet = route_to_first_jet + ">>>"
 
-// A way that never turns or ducks.
+// This never turns or ducks, and arrives with 4 in 90.
 pub const careless_route =
   "^>>>>>>>>>>>>>>>>>>>>>>>v>>>>>>>>v>>>>>>>>>>>>>>>^>>>>>>>>>" + "^>>>>>>>>>>>>>>>^>>>>>>>v>>>>v>"
-
-// This arrives with 4 in 90 too.
-pub const short_route =
-  ">>>>>>>>>>>>>>>>^>>>>>>>>v>>>>>>>>^>>>>>>>>>>>>>>>>>>>>^>>>>>v>>>>>>>>>>>>>>>>>^>>>>>>>vv>"
 
 // A way through town 2 that arrives with 3 in 104.
 pub const town_2_route = ">>>>^^>>>>>>v>>>>>>v>>>>>>>^^>>>>>vv>>>^>>>>>>>>>>>>>>>>"
