@@ -3,36 +3,31 @@ import io
 import json
 import system { FakeDisk }
 import ./test_helpers/routes { careless_route }
+import ./test_helpers/sample_bests { bests_of }
 import ./walk { move_for }
 
 with Fs, Disk, FileInfo, FileControl = FakeDisk.new()
 
-// Bests with four friends in each of towns 1 and 2, in so many beats.
-fn four_in(beats: Int?) -> Bests {
-  var bests = Bests.new()
-  if beats is some(count) {
-    for town in 1..=2 { _ = bests.record(town, Score { friends: 4, beats: count }) }
-  }
-
-  bests
+// No bests, or ones in towns 1 and 2 that are better than 4 in 90, equal to it or worse.
+fn each_rival() -> Bests {
+  if each(true, false) { return Bests.new() }
+  beats = each(89, 90, 91)
+  bests_of([(1, 4, beats), (2, 4, beats)])
 }
 
-// No best, or one that's better than 4 in 90, equal to it or worse.
-const rivals: List<Int?> = [none, 89, 90, 91]
-
 // Arrives in town 1 with 4 in 90, and expects it to be judged against just the bests that count.
-fn App.arrive_against(edit self, counted: [Int?]) {
+fn App.arrive_against(edit self, counted: [Bests]) {
   for mark in careless_route.bytes { @play(move_for(mark), "bests") }
-  to_beat = counted.filter_map(beats => beats)
+  to_beat = counted.filter_map(rival => rival.of_town(1)?.beats)
   expect @is_new_best == to_beat.all(beats => 90 < beats)
   expect @bests.of_town(1)?.beats == (to_beat + [90]).min()
   expect @bests.of_town(2)?.beats == to_beat.min()
 }
 
 test "the game's bests and the file's both count, whichever step of the save fails" {
-  (known, saved) = (each(rivals), each(rivals))
-  var app = App.new(1, four_in(known))
-  io.save("bests", json.encode(four_in(saved)))
+  (known, saved) = (each_rival(), each_rival())
+  var app = App.new(1, known)
+  io.save("bests", json.encode(saved))
 
   // If the last step fails, the file already has my score, which mustn't count against me.
   step = each(0..20)
@@ -42,11 +37,11 @@ test "the game's bests and the file's both count, whichever step of the save fai
 }
 
 test "a read-only file's bests count, and an unreadable or damaged one's don't" {
-  (known, saved) = (each(rivals), each(rivals))
+  (known, saved) = (each_rival(), each_rival())
   (mode, damage, counts) = each((0o400, "", true), (0o200, "", false), (0o600, "x", false))
-  var app = App.new(1, four_in(known))
-  io.save("bests", json.encode(four_in(saved)) + damage)
+  var app = App.new(1, known)
+  io.save("bests", json.encode(saved) + damage)
   file_details.chmod("bests", mode)
-  app.arrive_against([known, if counts { saved } else { none }])
+  app.arrive_against([known, if counts { saved } else { Bests.new() }])
   expect app.file_state is :save_failed
 }

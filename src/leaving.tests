@@ -10,6 +10,7 @@ import ./test_helpers/processes {
   arrive, hold_file, list_in, press, screen_of, start_game, walk_to_doorstep,
 }
 import ./test_helpers/routes { careless_route, par_route_of, town_2_route, winning_route }
+import ./test_helpers/sample_bests { file_of }
 
 const file = "folder/bests"
 
@@ -52,7 +53,7 @@ test "each way of leaving saves a star that arriving couldn't" with scenarios {
 
 type Obstacle = missing_folder | damaged | read_only | full_disk | held
 
-const earlier_bests = `{"by_town":[[3,{"friends":5,"beats":200}]]}`
+const earlier_bests = file_of([(3, 5, 200)])
 
 fn Obstacle.set_up(self) {
   if self is not :missing_folder { write_file(file, earlier_bests) }
@@ -165,7 +166,7 @@ test "no saved best is lost when two games save as they leave, whatever fails" w
     games = [start_game("--bests {file}"), start_game("--bests {file} --town 29")]
     _ = arrive(games[0], careless_route)
     _ = arrive(games[1], par_route_of(29))
-    write_file(file, `{"by_town":[[1,{"friends":8,"beats":94}],[3,{"friends":5,"beats":200}]]}`)
+    write_file(file, file_of([(1, 8, 94), (3, 5, 200)]))
 
     simulate(() => {
       games[0].signal(:term)

@@ -6,6 +6,7 @@ import ./test_helpers/processes {
   arrive, hold_file, list_in, press, screen_of, start_game, walk_to_doorstep,
 }
 import ./test_helpers/routes { careless_route, par_route_of, town_2_route, winning_route }
+import ./test_helpers/sample_bests { file_of }
 
 test "a best is saved on arriving, in the home folder unless --bests names a file" with scenarios {
   (arguments, file) = each(("", "/home/me/.holi-bests"), ("--bests mine", "mine"))
@@ -58,7 +59,7 @@ test "with a damaged file or no home folder, bests last for the run, and it says
 test "no saved best is lost when two games arrive at once, whatever fails" with scenarios {
   set_time_limit(120s)
   scenarios.run(main.main, autostart: false, () => {
-    write_file("bests", `{"by_town":[[1,{"friends":4,"beats":90}],[3,{"friends":5,"beats":200}]]}`)
+    write_file("bests", file_of([(1, 4, 90), (3, 5, 200)]))
     games = [1, 29].map(town => {
       game = start_game("--bests bests --town {town}")
       walk_to_doorstep(game, par_route_of(town))
