@@ -1,56 +1,25 @@
 // A Session runs the view with no terminal.
 import io
 import system { FakeDisk }
-import ./bests { Bests }
 import ./bests_file
 import ./body { Approach, Side }
 import ./clouds { drift_to, full_strength }
 import ./grid { Spot }
 import ./hometown { hometown }
 import ./shirt { Shirt }
-import ./test_helpers/key_codes { keys_for }
+import ./test_helpers/game { Game }
+import ./test_helpers/reading {
+  cloth_of, entries_in, friends_in, headline_in, key_line_in, key_row, labels_in, large_labels,
+  large_shirt_height, large_shirt_row, small_label_rows, small_labels, totals_in, towns_in,
+  verdict_in,
+}
 import ./test_helpers/routes {
-  careless_route, ducking_route, route_to_second_jet, to_doorstep, walked, winning_route,
+  careless_route, ducking_route, one_page_route, route_to_second_jet, three_page_route, to_doorstep,
+  two_page_route, walked, winning_route,
 }
 import ./town { Load, Thrower, Town }
 
 with Fs, Disk, FileInfo, FileControl = FakeDisk.new()
-
-type Game { app: App, session: ui.Session }
-
-fn Game.at_welcome(town: TownNumber = 1) -> Game {
-  Game { app: App.new(town, Bests.new()), session: ui.Session.new((80, 24)) }
-}
-
-fn Game.new(town: TownNumber = 1) -> Game {
-  var game = Game.at_welcome(town)
-  expect game.screen().contains("S H I R T")
-  _ = game.press("\r")
-  game
-}
-
-fn Game.frame(edit self) -> tui.Frame {
-  @session.render((edit provider) => with ui.View = edit provider { show(edit @app, "bests") })
-}
-
-fn Game.screen(edit self) -> Text { @frame().text() }
-
-// The style of the first place on the screen that has this text, all in one style.
-fn Game.style_of(edit self, text: Str) -> tui.Style {
-  runs = @frame().runs().flat_map(row => row)
-  runs.first_where(run => run.text.contains(text))?.style else panic("{text} isn't shown")
-}
-
-// Takes a route's marks for the arrows and the space bar, and returns the screen afterward.
-fn Game.press(edit self, keys: Str) -> Text {
-  @session.send_keys(keys_for(keys))
-  @screen()
-}
-
-fn Game.idle(edit self, time: Duration) {
-  @session.advance(time)
-  _ = @screen()
-}
 
 test "each key makes its move, and the player is drawn in their pose" {
   var game = Game.new()
@@ -115,8 +84,8 @@ test "a paused game says so on a bright banner, which hides nothing" {
   paused = game.press("p")
   expect not running.contains("Paused")
   expect game.style_of("Paused").background == marigold.color()
-  expect paused.replace("Paused", "").lines()[..23].map(line => line.trim_end())
-    == running.lines()[..23].map(line => line.trim_end())
+  expect paused.replace("Paused", "").lines()[..key_row].map(line => line.trim_end())
+    == running.lines()[..key_row].map(line => line.trim_end())
 }
 
 test "with Caps Lock on, you can turn, duck, pause, start over and quit" {
@@ -171,21 +140,6 @@ test "the screen says where you are, what happened and what's coming, and marks 
   expect screen.contains("In 5 beats: Asha's pink") and screen.count("+6") == 2
 }
 
-// Reads a row of the shirt's labels: the front view from left to right, and then the back view.
-fn labels_in(line: Str, cut: Cut) -> Text {
-  cloth = line.char_list().first_items(cut.size().0 + 1)
-  cloth
-    .map(glyph => if glyph is '▀' | '▄' { " " } else { "{glyph}" })
-    .join("")
-    .words()
-    .list()
-    .join(" ")
-}
-
-fn small_labels(screen: Str) -> List<Text> {
-  [15, 18, 21].map(row => labels_in(screen.lines()[row], :small))
-}
-
 test "each patch shows its own leader and total, and the powder or water that's coming to it" {
   var game = Game.new()
   expect small_labels(game.press(route_to_second_jet))
@@ -229,7 +183,8 @@ test "however much color is on the shirt, every label can be read whole" (stains
   var frame = tui.Frame.new(Cut.small.size())
   shirt_view.draw(edit frame, shirt, :small, part => labels[Int(part)])
   seen: List<Side> = [:right, :front, :left, :left, :back, :right]
-  for (row, height) in [(1, 3), (4, 2), (7, 1)] {
+  for from_top, row in small_label_rows {
+    height = 3 - from_top
     parts =
       seen.flat_map(side => Part.all.filter(part => (part.side, part.height) == (side, height)))
     written = parts.flat_map(part => labels[Int(part)].map(run => run.text)).join("")
@@ -253,7 +208,7 @@ test "no square in any town is reached by two throwers' clouds from the same sid
 test "the flat shirt has each giver's name on their own patches, and marks the colors that ran" {
   var game = Game.new()
   screen = game.press(winning_route)
-  expect [5, 10, 15].map(row => labels_in(screen.lines()[row], :large)) == [
+  expect large_labels(screen) == [
     "Gauri [Charu] Hari Hari Esha Gauri",
     "Gauri Farid Hari Hari Dev Gauri",
     "Bilal Hari Asha Asha Dev Bilal",
@@ -263,9 +218,6 @@ test "the flat shirt has each giver's name on their own patches, and marks the c
     "Your chest: yellow 1 → yellow 5 → purple 6 → ≈pink 3 → ≈yellow 1 → ≈green 2"
   )
 }
-
-// The rows of the flat shirt itself, without the words above and below it.
-fn cloth_of(screen: Str) -> Text { screen.lines()[3..18].join("\n") }
 
 test "a perfect walk ends with everyone's name on the shirt" {
   var game = Game.new()
@@ -297,12 +249,9 @@ test "on the way, the flat shirt says just who is still to catch" {
     (83, 8, "That's everyone. Now get it there!"),
   )
   var game = Game.new()
-  top = game.press(winning_route[..beats] + "\t").lines()[..2].map(line => line.trim())
-  expect top == ["Town 1, par 94. So far, your shirt shows {score} of 8 friends.", verdict]
-}
-
-fn friends_in(screen: Str) -> List<Text> {
-  screen.lines()[14..22].map(line => Text(line.cut_text("██ ").1?.trim() else ""))
+  screen = game.press(winning_route[..beats] + "\t")
+  expect headline_in(screen) == "Town 1, par 94. So far, your shirt shows {score} of 8 friends."
+  expect verdict_in(screen) == verdict
 }
 
 test "the list of friends counts each one's patches" {
@@ -324,7 +273,7 @@ test "the brackets are on the patch whose colors are listed" {
   var game = Game.new()
   screen = game.press(winning_route + "vv<<")
   expect screen.contains("Your back hem: ") and screen.count("[") == 1
-  expect labels_in(screen.lines()[15], :large) == "Bilal Hari Asha Asha [Dev] Bilal"
+  expect large_labels(screen).last() == "Bilal Hari Asha Asha [Dev] Bilal"
 }
 
 fn distance(a: tui.Color, b: tui.Color) -> Int {
@@ -343,7 +292,7 @@ test "on every patch, the picked label is far in color from the backdrop and fro
   picked = game.style_of("[")
   expect picked == game.style_of("]") and distance(picked.color, picked.background) > 200
   expect distance(picked.background, backdrop.color()) > 120
-  for run in game.frame().runs()[3..18].flat_map(row => row) {
+  for run in game.frame().runs()[large_shirt_row..][..large_shirt_height].flat_map(row => row) {
     if run.style == picked or run.text.is_blank() { continue }
     expect distance(picked.background, run.style.color) > 120
     expect distance(picked.background, run.style.background) > 120
@@ -382,12 +331,9 @@ test "a long list shows its latest colors, and counts the rest" {
   expect later.contains("5 earlier → pink 6") and later.contains("pink 6 → green 6")
 }
 
-// The left side gets 20 coats of Asha's pink, and then 18 of Bilal's green.
-const long_wait = "p" + ">".repeat(6) + ".".repeat(134) + ">".repeat(10) + "xx" + ".".repeat(108)
-
 test "a friend is at risk if the next cloud would tie their last patches" {
   var game = Game.new()
-  before = game.press(long_wait)
+  before = game.press("p" + three_page_route)
   expect before.contains("beat 260") and not before.contains("at risk")
   expect friends_in(game.press("......"))[..2] == ["Asha  ! at risk", "Bilal ✓ 3 patches"]
 
@@ -404,19 +350,12 @@ test "a friend is at risk if the coming water would cover them" {
   expect friends_in(game.press(".."))[1] == "Bilal ✗ covered"
 }
 
-// Reads the page that the flat shirt lists, however its rows are broken.
-fn entries_in(screen: Str) -> List<Text> {
-  rows = screen.lines()[..23].join(" ").words().list().join(" ")
-  list = rows.cut_text("Your ").1?.cut_text(": ").1 else panic("no patch is listed")
-  list.split_text(" → ").map(entry => Text(entry))
-}
-
 fn times(count: Size, entry: Str) -> List<Text> { List.filled(count, Text(entry)) }
 
 test "z and x page through a long list, and do nothing at its ends" {
   var game = Game.new()
-  latest = game.press(long_wait + "\t>")
-  expect latest.contains("[Asha]") and latest.lines()[23].contains("z x page")
+  latest = game.press("p" + three_page_route + "\t>")
+  expect latest.contains("[Asha]") and key_line_in(latest).contains("z x page")
   expect entries_in(latest) == times(1, "22 earlier") + times(16, "green 6")
   expect game.press("x") == latest
 
@@ -432,7 +371,7 @@ test "z and x page through a long list, and do nothing at its ends" {
 
 test "picking another patch or opening the shirt again shows the latest page" {
   var game = Game.new()
-  middle = game.press(long_wait + "\t>z")
+  middle = game.press("p" + three_page_route + "\t>z")
   expect game.press("^") == middle
 
   ribs = game.press("v")
@@ -444,7 +383,7 @@ test "picking another patch or opening the shirt again shows the latest page" {
 
 test "a list of exactly 16 has one page" {
   var game = Game.new()
-  screen = game.press("p>>>>>>" + ".".repeat(107) + "\t>")
+  screen = game.press("p" + one_page_route + "\t>")
   expect entries_in(screen) == times(16, "pink 6")
   expect game.press("z") == screen and game.press("x") == screen
 }
@@ -464,7 +403,7 @@ test "arriving shows the latest page, and you can still page after it" {
 
 test "no way of looking at the flat shirt changes the walk" (choices: List<u8>) {
   var game = Game.new()
-  game.app.own.walk = walked(hometown, long_wait[1..])
+  game.app.own.walk = walked(hometown, three_page_route)
   before = copy game.app.own.walk
   _ = game.press("\t")
   keys = ["^", ">", "v", "<", "z", "x", "Z", "X", "c", ".", "p"]
@@ -473,15 +412,9 @@ test "no way of looking at the flat shirt changes the walk" (choices: List<u8>) 
   expect game.app.own.walk == before and not game.app.own.is_step_by_step
 }
 
-// Reads the totals that the flat shirt shows, or none if it shows none.
-fn totals_in(screen: Str) -> Text? {
-  rest = try screen.cut_text("Totals: ").1
-  rest.cut_text("Your ").0.words().list().join(" ")
-}
-
 test "every page has the totals of the whole list, each in its friend's color" {
   var game = Game.new()
-  _ = game.press(long_wait + "\t")
+  _ = game.press("p" + three_page_route + "\t")
   for key in [">", "x", "z", "z", "z", "x"] {
     expect totals_in(game.press(key)) == "Asha 120, Bilal 108"
     expect game.style_of("Asha 120").color == palette.of_friend(:asha).color()
@@ -491,7 +424,7 @@ test "every page has the totals of the whole list, each in its friend's color" {
 
 test "a mixed patch shows its tie, and a white patch has no totals" {
   var game = Game.new()
-  chest = game.press(long_wait + ".".repeat(12) + "\t")
+  chest = game.press("p" + three_page_route + ".".repeat(12) + "\t")
   expect entries_in(chest) == ["still white"] and totals_in(chest) is none
 
   sleeve = game.press(">")
@@ -501,7 +434,7 @@ test "a mixed patch shows its tie, and a white patch has no totals" {
 
 test "a patch with one color has one total" {
   var game = Game.new()
-  expect totals_in(game.press("p>>>>>>" + ".".repeat(107) + "\t>")) == "Asha 96"
+  expect totals_in(game.press("p" + one_page_route + "\t>")) == "Asha 96"
 }
 
 test "the ending opens on the chest, whose totals include what came by water" {
@@ -575,19 +508,21 @@ test "at 80 by 24, the shirt, eight totals of five digits, a full page and the k
   _ = game.press("\t")
   game.app.own.walk = drenched_walk()
   screen = game.press("z")
-  expect screen.lines()[2].contains("front")
-    and screen.lines()[2..17].all(line => line.contains("▀"))
+  raised_shirt = screen.lines()[large_shirt_row - 1..][..large_shirt_height]
+  expect raised_shirt[0].contains("front") and raised_shirt.all(line => line.contains("▀"))
   expect totals_in(screen) == Friend.all.map(friend => "{friend.title} 87187").join(", ")
   ran = [22500, 11250].flat_map(amount => Friend.all.map(friend => "≈{friend.color} {amount}"))
   expect entries_in(screen) == times(1, "8 earlier") + ran + times(1, "16 later")
-  expect screen.lines()[23].ends_with("q quit") and not screen.contains("…")
+  expect key_line_in(screen).ends_with("q quit") and not screen.contains("…")
 }
 
 test "a larger terminal shows the same game in its middle" {
   var game = Game.new()
   top_line = copy game.screen().lines()[0]
-  game.session.resize((100, 30))
-  expect game.screen().lines()[3].trim_end() == " ".repeat(10) + top_line.trim_end()
+  (left_margin, top_margin) = (10, 3)
+  game.session.resize((80 + 2 * left_margin, 24 + 2 * top_margin))
+  moved_line = game.screen().lines()[top_margin]
+  expect moved_line.trim_end() == " ".repeat(left_margin) + top_line.trim_end()
 }
 
 test "whatever is pressed, no line is cut short" (progress: u8, choices: List<u8>) {
@@ -609,15 +544,6 @@ test "the street and the flat shirt show the town and its par, and starting over
   expect game.app.own.walk == Walk.new(towns.numbered(number))
 }
 
-// Reads the list of towns a column at a time.
-fn towns_in(screen: Str) -> List<Text> {
-  List.filled_by(40, index => {
-    row = screen.lines()[4 + index % 10].pad_end(80).char_list()
-    cell = row[index / 10 * 20..][..20].map(glyph => "{glyph}").join("")
-    cell.replace("[", "").replace("]", "").words().list().join(" ")
-  })
-}
-
 test "t lists all 40 towns with the current one picked, and t goes back, changing nothing" {
   var game = Game.at_welcome(12)
   screen = game.press(each("", "\r>>>\t>", "\rp>>>\t"))
@@ -625,7 +551,7 @@ test "t lists all 40 towns with the current one picked, and t goes back, changin
   list = game.press("t")
   expect towns_in(list) == List.filled_by(40, index => "{index + 1} -")
   expect list.contains("[12]") and list.count("[") == 1 and list.contains("Town 12, par 109")
-  expect list.lines()[23].trim() == "arrows pick  enter set out  t back  q quit"
+  expect key_line_in(list) == "arrows pick  enter set out  t back  q quit"
 
   expect game.press("zxc.prw\t") == list
   game.idle(1m)
@@ -673,7 +599,7 @@ test "the ending shows the best, which is new only if it's the first or strictly
     (winning_route, "8 of 8 friends in 94 beats. Best: 8 in 94 ★", "1 8 in 94 ★"),
   ] {
     screen = game.press(route)
-    expect screen.lines()[0].trim() == "Town 1, par 94. Arrived: {ending}"
+    expect headline_in(screen) == "Town 1, par 94. Arrived: {ending}"
     expect towns_in(game.press("t"))[..2] == [listed, "2 -"]
     expect game.press("t") == screen
     _ = game.press("r")
@@ -700,21 +626,22 @@ test "the longest ending fits" {
   // Everyone's throws come round together after 2,520 beats.
   for _ in 0..4 * 2520 { game.app.own.walk.play(:wait) }
   for move in towns.par_walk(3) { game.app.play(move, "bests") }
-  lines = game.screen().lines().map(line => Text(line.trim()))
-  expect lines[0] == "Town 3, par 118. Arrived: 8 of 8 friends in 10198 beats. New best! 8 in 10198"
-  expect lines[23].starts_with("Bests not saved") and lines[23].ends_with("q quit")
+  ending = game.screen()
+  expect headline_in(ending)
+    == "Town 3, par 118. Arrived: 8 of 8 friends in 10198 beats. New best! 8 in 10198"
+  expect key_line_in(ending).starts_with("Bests not saved")
+    and key_line_in(ending).ends_with("q quit")
 }
 
 test "w plays the par walk on another shirt, and leaves the player's walk and bests alone" {
   var game = Game.new()
-  own_shirt = game.press("p>>>>>>" + ".".repeat(107) + "\t")
+  own_shirt = game.press("p" + one_page_route + "\t")
   street = game.press("w")
   expect ["Watching", "beat 0", "Paused"].all(words => street.contains(words))
   expect street.count("not yet") == 8 and game.press(">^v<zxcrt") == street
 
   ending = game.press(".".repeat(94))
-  expect ending.lines()[0].trim()
-    == "Town 1, par 94. Arrived: 8 of 8 friends in 94 beats.  Watching"
+  expect headline_in(ending) == "Town 1, par 94. Arrived: 8 of 8 friends in 94 beats.  Watching"
   expect game.press(".rt\t") == ending
   expect game.press("w") == own_shirt and totals_in(game.press(">")) == "Asha 96"
   expect towns_in(game.press("t")).all(town => town.ends_with(" -"))
@@ -745,7 +672,7 @@ test "after arriving, you can watch, pick on the watched shirt, and come back to
   ending = game.press("p" + careless_route + "v")
   shirt = game.press("w....\t>")
   expect shirt.contains("Watching") and totals_in(shirt) == "Asha 6"
-  expect shirt.lines()[23].trim() == "arrows pick  z x page  tab walk on  w stop watching  q quit"
+  expect key_line_in(shirt) == "arrows pick  z x page  tab walk on  w stop watching  q quit"
   expect game.press("\t").contains("beat 4")
   expect game.press("w") == ending and game.press("w").contains("beat 0")
 }
@@ -753,7 +680,10 @@ test "after arriving, you can watch, pick on the watched shirt, and come back to
 test "z and x page through the watched shirt" {
   var game = Game.new()
   _ = game.press("\tw\t>")
-  if edit game.app.activity is :watching(outing) { outing.walk = walked(hometown, long_wait[1..]) }
+  if edit game.app.activity is :watching(outing) {
+    outing.walk = walked(hometown, three_page_route)
+  }
+
   expect entries_in(game.press("zz")).last() == "32 later"
   expect entries_in(game.press("x")).last() == "16 later"
 }
@@ -847,7 +777,7 @@ test "from the flat shirt, u takes back a splash and shows the street, paused" {
 
 test "u can take back the only color on the page that's shown" {
   var game = Game.new()
-  earliest = game.press("p>>>>>>" + ".".repeat(110) + "\t>z")
+  earliest = game.press("p" + two_page_route + "\t>z")
   expect totals_in(earliest) == "Asha 102" and entries_in(earliest).last() == "16 later"
   expect game.press("u").contains("beat 115")
   shirt = game.press("\t")
@@ -926,6 +856,6 @@ test "the welcome screen teaches u, and the key line names it where it works" {
     ("w.", "space next move  p unpause  tab shirt  w stop watching  q quit"),
     ("wr" + careless_route, "arrows pick  z x page  r restart  t towns  w watch  q quit"),
   ] {
-    expect game.press(keys).lines()[23].trim() == named
+    expect key_line_in(game.press(keys)) == named
   }
 }

@@ -38,3 +38,17 @@ pub const careless_route =
 // A way through town 2 that arrives with 3 in 104.
 pub const town_2_route = ">>>>^^>>>>>>v>>>>>>v>>>>>>>^^>>>>>vv>>>^>>>>>>>>>>>>>>>>"
   + "v>>>>>>>>>^>>>>>>>>v>>>^>>>>v>>>>>>>>>>>>>>>>>>>"
+
+// These pile color on the left side, whose lists come in pages of 16. Asha's pink lands there on
+// beat 4, and every 7 beats after that while you stand below her.
+pub const route_to_asha = ">>>>>>"
+
+// This ends on beat 113, between her 16th coat and her 17th.
+pub const one_page_route = route_to_asha + ".".repeat(107)
+
+// This ends on beat 116, just as the 17th lands.
+pub const two_page_route = route_to_asha + ".".repeat(110)
+
+// This ends on beat 260, with 20 coats of Asha's pink and then 18 of Bilal's green.
+pub const three_page_route =
+  route_to_asha + ".".repeat(134) + ">".repeat(10) + "xx" + ".".repeat(108)
