@@ -100,6 +100,18 @@ test "a new town's door is 60 to 110 steps from the start" {
   expect 60 <= fewest_steps(each_new_town()) <= 110
 }
 
+// A patch's label has room to mark just one cloud.
+test "no square in any town is reached by two throwers' clouds from the same side" {
+  town = numbered(each(1..=40))
+  for y, row in town.rows {
+    for x in 0..row.size {
+      throwers = town.throwers.filter(each => drift_to(town, each, Spot { x, y }) is not none)
+      expect Set.of(throwers.map(each => each.heading)).size == throwers.size
+      expect throwers.size <= 3  // The forecast's line has room to name three.
+    }
+  }
+}
+
 test "every par walk turns, and arrives with all eight on its last move and no sooner" {
   number = each(1..=40)
   var walk = Walk.new(numbered(number))

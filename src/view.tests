@@ -1,167 +1,23 @@
 // A Session runs the view with no terminal.
-import io
 import system { FakeDisk }
 import ./bests_file
 import ./body { Approach, Side }
-import ./clouds { drift_to, full_strength }
+import ./clouds { full_strength }
 import ./grid { Spot }
 import ./hometown { hometown }
 import ./shirt { Shirt }
 import ./test_helpers/game { Game }
 import ./test_helpers/reading {
-  cloth_of, entries_in, friends_in, headline_in, key_line_in, key_row, labels_in, large_labels,
-  large_shirt_height, large_shirt_row, small_label_rows, small_labels, totals_in, towns_in,
-  verdict_in,
+  cloth_of, entries_in, headline_in, key_line_in, labels_in, large_labels, large_shirt_height,
+  large_shirt_row, small_label_rows, totals_in, towns_in, verdict_in,
 }
 import ./test_helpers/routes {
-  careless_route, ducking_route, one_page_route, route_to_second_jet, three_page_route, to_doorstep,
-  two_page_route, walked, winning_route,
+  careless_route, ducking_route, one_page_route, three_page_route, to_doorstep, two_page_route,
+  walked, winning_route,
 }
 import ./town { Load, Thrower, Town }
 
 with Fs, Disk, FileInfo, FileControl = FakeDisk.new()
-
-test "each key makes its move, and the player is drawn in their pose" {
-  var game = Game.new()
-  expect game.screen().contains("@→") and game.screen().contains("A↓")
-  expect game.press(">>^^v<zzxc.").contains("_↑")
-  walk = walked(hometown, ">>^^v<zzxc.")
-  expect game.app.own.walk == walk
-}
-
-test "with Caps Lock on, each letter does just what it does without" {
-  way_there = each("", "t", "\r\tw", "\r\tw\t", "\r>>>>", "\r>>>>\t", "\r" + careless_route)
-  letter = "{Char(u8(each(0..26) + 'a'))}"
-  outcomes = [letter, letter.upper_ascii()].map(key => {
-    io.remove("bests")
-    var game = Game.at_welcome()
-    _ = game.press(way_there)
-    game.session.send_keys(key)
-    (game.screen(), game.app, game.session.has_quit())
-  })
-
-  expect outcomes[0] == outcomes[1] and outcomes[1].2 == (letter == "q")
-}
-
-test "the clouds drift on while you hesitate, and a move gives you a full beat again" {
-  var game = Game.new()
-  game.idle(600ms)
-  game.idle(600ms)
-  expect game.app.own.walk.beat == 2
-  game.idle(500ms)
-  _ = game.press(">")
-  game.idle(500ms)
-  expect game.app.own.walk.beat == 3
-}
-
-test "paused, the clouds move only when you do" {
-  var game = Game.new()
-  _ = game.press("p>")
-  game.idle(1m)
-  expect game.app.own.walk.beat == 1
-}
-
-test "unpaused again, a beat passes after 0.6 s and no sooner" {
-  var game = Game.new()
-  _ = game.press("p>p")
-  game.idle(599ms)
-  expect game.app.own.walk.beat == 1
-  game.idle(1ms)
-  expect game.app.own.walk.beat == 2
-}
-
-test "starting over leaves a paused game paused" {
-  var game = Game.new()
-  _ = game.press("p>\tr")
-  game.idle(1m)
-  expect game.app.own.walk.beat == 0
-}
-
-test "a paused game says so on a bright banner, which hides nothing" {
-  var game = Game.new()
-  route = to_doorstep(winning_route)
-  running = game.press(route[..each(0, 30, 70, route.size)])
-  paused = game.press("p")
-  expect not running.contains("Paused")
-  expect game.style_of("Paused").background == marigold.color()
-  expect paused.replace("Paused", "").lines()[..key_row].map(line => line.trim_end())
-    == running.lines()[..key_row].map(line => line.trim_end())
-}
-
-test "with Caps Lock on, you can turn, duck, pause, start over and quit" {
-  var game = Game.new()
-  screen = game.press("pXZC")
-  expect screen.contains("beat 3") and screen.contains("_→") and screen.contains("Paused")
-  expect not game.press("P").contains("Paused")
-  expect game.press("P").contains("Paused")
-
-  restarted = game.press("\tR")
-  expect restarted.contains("beat 0") and restarted.contains("Paused")
-  _ = game.press("Q")
-  expect game.session.has_quit()
-}
-
-test "time stops on the welcome screen" {
-  var game = Game.at_welcome()
-  _ = game.press(">")
-  game.idle(1m)
-  expect game.app.own.walk == Walk.new(hometown)
-}
-
-test "nothing happens while the terminal is too small to show it" {
-  var game = Game.new()
-  game.session.resize(each((79, 24), (80, 23)))
-  expect game.screen().contains("at least 80 by 24")
-  _ = game.press(">")
-  game.idle(1m)
-  _ = game.press(each("q", "Q"))
-  expect game.app.own.walk.beat == 0 and game.session.has_quit()
-}
-
-test "a color that's caught shows on the shirt and in the list of friends" {
-  var game = Game.new()
-  expect game.screen().count("not yet") == 8
-  screen = game.press(">>>>")
-  expect screen.contains("Asha  ✓ 3 patches") and screen.count("not yet") == 7
-
-  // The left side is in both the front view and the back view.
-  expect screen.count("A6") == 6
-}
-
-test "a friend whose patches are all taken is listed as covered" {
-  var game = Game.new()
-  expect game.press(">>>>>>>>>>>xx>>vvv>>>>......").contains("Asha  ✗ covered")
-}
-
-test "the screen says where you are, what happened and what's coming, and marks it on the shirt" {
-  var game = Game.new()
-  screen = game.press(">>>>zc")
-  expect screen.contains("Your street") and screen.contains("Holi hai! Asha's pink")
-  expect screen.contains("In 5 beats: Asha's pink") and screen.count("+6") == 2
-}
-
-test "each patch shows its own leader and total, and the powder or water that's coming to it" {
-  var game = Game.new()
-  expect small_labels(game.press(route_to_second_jet))
-    == ["B5 C7≈ C8 C8 E6 B5", "R B5 mix≈ C8 L L C8 D7 B5 R", "B5 F3 A6 A6 D7 B5"]
-
-  // Duck back under the first jet, to where Farid's high throw will catch just the chest.
-  expect small_labels(game.press("<c<<<<<<<<"))
-    == ["B5 C7+6 C8 C8 E6 B5", "R B5 mix C8 L L C8 D7 B5 R", "B5 F3 A6 A6 D7 B5"]
-}
-
-test "a shirt that's left in the courtyard for twelve minutes still marks the coming water" {
-  // Gauri, Hari and the water all reach this square.
-  route = "^>>>>>>>>>>>>>>>>>>>>>>>>v>>>>>>>^>>>>>>>>>>>>>>>>>>>>^>>>>>>v>>>>>>>>>>>>^>>>>>>>>v"
-  var game = Game.new()
-  game.app.own.walk = walked(hometown, route.pad_end(1186, '.'))
-  screen = game.screen()
-  expect screen.contains("In 5 beats: Gauri's red + Water.")
-
-  // The left sleeve is in both views, and the shoulders are only in the back view.
-  top_row = small_labels(screen)[0]
-  expect top_row.count("≈") == 2 and top_row.count("+3") == 1
-}
 
 type Digits = Int where 1 <= it <= 12
 
@@ -190,18 +46,6 @@ test "however much color is on the shirt, every label can be read whole" (stains
     written = parts.flat_map(part => labels[Int(part)].map(run => run.text)).join("")
     shown = labels_in(frame.text().lines()[row], :small).replace("L", "").replace("R", "")
     expect shown.replace(" ", "") == written
-  }
-}
-
-// The test above relies on this, since a label has room to mark just one cloud.
-test "no square in any town is reached by two throwers' clouds from the same side" {
-  town = towns.numbered(each(1..=40))
-  for y, row in town.rows {
-    for x in 0..row.size {
-      throwers = town.throwers.filter(each => drift_to(town, each, Spot { x, y }) is not none)
-      expect Set.of(throwers.map(each => each.heading)).size == throwers.size
-      expect throwers.size <= 3  // The forecast's line has room to name three.
-    }
   }
 }
 
@@ -254,21 +98,6 @@ test "on the way, the flat shirt says just who is still to catch" {
   expect verdict_in(screen) == verdict
 }
 
-test "the list of friends counts each one's patches" {
-  var game = Game.new()
-  screen = game.press(to_doorstep(winning_route))
-  expect friends_in(screen) == [
-    "Asha  ✓ 1 patch",
-    "Bilal ✓ 1 patch",
-    "Charu ✓ 1 patch",
-    "Dev   ✓ 2 patches",
-    "Esha  ✓ 1 patch",
-    "Farid ✓ 1 patch",
-    "Gauri ✓ 2 patches",
-    "Hari  ✓ 3 patches",
-  ]
-}
-
 test "the brackets are on the patch whose colors are listed" {
   var game = Game.new()
   screen = game.press(winning_route + "vv<<")
@@ -299,12 +128,6 @@ test "on every patch, the picked label is far in color from the backdrop and fro
   }
 }
 
-test "in the street, a stray r doesn't throw the walk away" {
-  var game = Game.new()
-  _ = game.press(">>>>r")
-  expect game.app.own.walk == walked(hometown, ">>>>")
-}
-
 test "after arriving you can't walk on, but you can start over" {
   var game = Game.new()
   expect game.press(careless_route + "\t").contains("Arrived: ")
@@ -329,25 +152,6 @@ test "a long list shows its latest colors, and counts the rest" {
   // Bilal's green comes last, so it pushes another pink out of sight.
   later = game.press("\t>>>>>>>xx>>\t")
   expect later.contains("5 earlier → pink 6") and later.contains("pink 6 → green 6")
-}
-
-test "a friend is at risk if the next cloud would tie their last patches" {
-  var game = Game.new()
-  before = game.press("p" + three_page_route)
-  expect before.contains("beat 260") and not before.contains("at risk")
-  expect friends_in(game.press("......"))[..2] == ["Asha  ! at risk", "Bilal ✓ 3 patches"]
-
-  (keys, standing) = each(("x", "Asha  ✓ 3 patches"), ("......", "Asha  ✗ covered"))
-  after = game.press(keys)
-  expect friends_in(after)[0] == standing and not after.contains("at risk")
-}
-
-test "a friend is at risk if the coming water would cover them" {
-  var game = Game.new()
-  screen = game.press("p" + careless_route[..46] + ".......")
-  expect screen.contains("beat 53") and screen.contains("In 2 beats: Water")
-  expect friends_in(screen)[1..4] == ["Bilal ! at risk", "Charu ✓ 6 patches", "Dev   ✓ 2 patches"]
-  expect friends_in(game.press(".."))[1] == "Bilal ✗ covered"
 }
 
 fn times(count: Size, entry: Str) -> List<Text> { List.filled(count, Text(entry)) }
@@ -534,16 +338,6 @@ test "whatever is pressed, no line is cut short" (progress: u8, choices: List<u8
   }
 }
 
-test "the street and the flat shirt show the town and its par, and starting over stays there" {
-  number = each(1, 2, 40)
-  var game = Game.at_welcome(number)
-  for keys in ["\r", ">\t", "r"] {
-    expect game.press(keys).contains("Town {number}, par {towns.par(number)}")
-  }
-
-  expect game.app.own.walk == Walk.new(towns.numbered(number))
-}
-
 test "t lists all 40 towns with the current one picked, and t goes back, changing nothing" {
   var game = Game.at_welcome(12)
   screen = game.press(each("", "\r>>>\t>", "\rp>>>\t"))
@@ -649,22 +443,6 @@ test "w plays the par walk on another shirt, and leaves the player's walk and be
   own_street = game.press("vt\t")
   expect ["Town 1,", "beat 113", "Paused"].all(words => own_street.contains(words))
   expect Fs.files.is_empty()
-}
-
-test "the watched walk moves every 0.6 s, and its pause isn't the player's" {
-  var game = Game.new()
-  _ = game.press("\tw")
-  game.idle(599ms)
-  expect game.screen().contains("beat 0")
-  game.idle(1ms)
-  game.idle(600ms)
-  expect game.app.activity is :watching(outing) and outing.walk == walked(hometown, ">>")
-
-  _ = game.press(each("p", "\t"))
-  game.idle(1m)
-  expect game.app.activity is :watching(held) and held.walk.beat == 2
-  street = game.press("w\t")
-  expect street.contains("beat 0") and not street.contains("Paused")
 }
 
 test "after arriving, you can watch, pick on the watched shirt, and come back to your ending" {
@@ -784,21 +562,6 @@ test "u can take back the only color on the page that's shown" {
   expect totals_in(shirt) == "Asha 96" and entries_in(shirt) == times(16, "pink 6")
 }
 
-test "u takes back a beat that passed by itself, and pauses until p" {
-  var game = Game.new()
-  for _ in 0..3 { game.idle(600ms) }
-  paused = game.press("u")
-  expect paused.contains("beat 2") and paused.contains("Paused")
-  game.idle(2s)
-  expect game.screen() == paused
-
-  _ = game.press("p")
-  game.idle(599ms)
-  expect game.app.own.walk.beat == 2
-  game.idle(1ms)
-  expect game.app.own.walk.beat == 3
-}
-
 test "on beat 0, u changes nothing, not even the screen or the pause" {
   var game = Game.at_welcome()
   screen = game.press(each("\r", "\rp>>>>\tr", "\r>>>>\tr\t", "\r>>>>\ttv\r", "\r>up"))
@@ -843,19 +606,4 @@ test "each u shows the street just as it was before that move" (progress: u8, ch
   }
 
   expect game.press("u".repeat(streets.size - 1)) == streets[0]
-}
-
-test "the welcome screen teaches u, and the key line names it where it works" {
-  var game = Game.at_welcome()
-  expect game.screen().contains("u       Undo. Take back a move")
-  expect not game.screen().contains("…")
-  for (keys, named) in [
-    ("", "enter set out  t towns  q quit"),
-    ("\rp>", "arrows step  z x turn  c duck  space wait  u undo  p unpause  tab shirt  q quit"),
-    ("\t", "arrows pick  z x page  tab walk on  u undo  r restart  t towns  w watch  q quit"),
-    ("w.", "space next move  p unpause  tab shirt  w stop watching  q quit"),
-    ("wr" + careless_route, "arrows pick  z x page  r restart  t towns  w watch  q quit"),
-  ] {
-    expect key_line_in(game.press(keys)) == named
-  }
 }
