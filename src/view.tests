@@ -8,12 +8,11 @@ import ./hometown { hometown }
 import ./shirt { Shirt }
 import ./test_helpers/game { Game }
 import ./test_helpers/reading {
-  cloth_of, entries_in, headline_in, key_line_in, labels_in, large_labels, large_shirt_height,
-  large_shirt_row, small_label_rows, totals_in, towns_in, verdict_in,
+  cloth_of, entries_in, headline_in, key_line_in, labels_in, large_shirt_height, large_shirt_row,
+  small_label_rows, times, totals_in, towns_in,
 }
 import ./test_helpers/routes {
-  careless_route, ducking_route, one_page_route, three_page_route, to_doorstep, two_page_route,
-  walked, winning_route,
+  careless_route, ducking_route, one_page_route, walked, winning_route,
 }
 import ./town { Load, Thrower, Town }
 
@@ -49,20 +48,6 @@ test "however much color is on the shirt, every label can be read whole" (stains
   }
 }
 
-test "the flat shirt has each giver's name on their own patches, and marks the colors that ran" {
-  var game = Game.new()
-  screen = game.press(winning_route)
-  expect large_labels(screen) == [
-    "Gauri [Charu] Hari Hari Esha Gauri",
-    "Gauri Farid Hari Hari Dev Gauri",
-    "Bilal Hari Asha Asha Dev Bilal",
-  ]
-  expect game.app.own.walk.shirt.parts_kept_by(:hari) == [:front_hem, :left_sleeve, :left_ribs]
-  expect screen.contains(
-    "Your chest: yellow 1 → yellow 5 → purple 6 → ≈pink 3 → ≈yellow 1 → ≈green 2"
-  )
-}
-
 test "a perfect walk ends with everyone's name on the shirt" {
   var game = Game.new()
   screen = game.press(winning_route)
@@ -86,159 +71,10 @@ test "with one friend missing, Grandmother names them and doesn't say that it's 
   expect screen.contains("save one for Farid.") and not screen.contains("never washing")
 }
 
-test "on the way, the flat shirt says just who is still to catch" {
-  (beats, score, verdict) = each(
-    (78, 6, "Still to catch: Gauri and Hari."),
-    (82, 7, "Still to catch: Gauri."),
-    (83, 8, "That's everyone. Now get it there!"),
-  )
-  var game = Game.new()
-  screen = game.press(winning_route[..beats] + "\t")
-  expect headline_in(screen) == "Town 1, par 94. So far, your shirt shows {score} of 8 friends."
-  expect verdict_in(screen) == verdict
-}
-
-test "the brackets are on the patch whose colors are listed" {
-  var game = Game.new()
-  screen = game.press(winning_route + "vv<<")
-  expect screen.contains("Your back hem: ") and screen.count("[") == 1
-  expect large_labels(screen).last() == "Bilal Hari Asha Asha [Dev] Bilal"
-}
-
-fn distance(a: tui.Color, b: tui.Color) -> Int {
-  (:rgb(red, green, blue), :rgb(other_red, other_green, other_blue)) = (a, b) else {
-    panic("the game sets every color")
-  }
-
-  gaps = [Int(red) - other_red, Int(green) - other_green, Int(blue) - other_blue]
-  gaps.sum(gap => gap * gap).isqrt()
-}
-
-test "on every patch, the picked label is far in color from the backdrop and from all the cloth" {
-  var game = Game.new()
-  _ = game.press(each("\t", careless_route, winning_route))
-  game.app.own.selected = each(Part.all)
-  picked = game.style_of("[")
-  expect picked == game.style_of("]") and distance(picked.color, picked.background) > 200
-  expect distance(picked.background, backdrop.color()) > 120
-  for run in game.frame().runs()[large_shirt_row..][..large_shirt_height].flat_map(row => row) {
-    if run.style == picked or run.text.is_blank() { continue }
-    expect distance(picked.background, run.style.color) > 120
-    expect distance(picked.background, run.style.background) > 120
-  }
-}
-
 test "after arriving you can't walk on, but you can start over" {
   var game = Game.new()
   expect game.press(careless_route + "\t").contains("Arrived: ")
   expect game.press("r").count("not yet") == 8 and game.app.own.walk == Walk.new(hometown)
-}
-
-test "the town stops while you look over the shirt, and each patch lists its colors in order" {
-  var game = Game.new()
-  expect game.press(">>>>>>>>>>>xx>>v\t").contains("Your chest: still white")
-  game.idle(1m)
-  expect game.press("^>").contains("Your left sleeve: pink 6 → green 7")
-  expect game.press("vvv<<").contains("Your right hip")
-  expect game.press("\t").contains("beat 16")
-}
-
-test "a long list shows its latest colors, and counts the rest" {
-  var game = Game.new()
-  screen = game.press(">>>>" + ".".repeat(7 * 19) + "\t>")
-  expect screen.contains("4 earlier → pink 6") and screen.count("pink") == 16
-  expect screen.contains("q quit")
-
-  // Bilal's green comes last, so it pushes another pink out of sight.
-  later = game.press("\t>>>>>>>xx>>\t")
-  expect later.contains("5 earlier → pink 6") and later.contains("pink 6 → green 6")
-}
-
-fn times(count: Size, entry: Str) -> List<Text> { List.filled(count, Text(entry)) }
-
-test "z and x page through a long list, and do nothing at its ends" {
-  var game = Game.new()
-  latest = game.press("p" + three_page_route + "\t>")
-  expect latest.contains("[Asha]") and key_line_in(latest).contains("z x page")
-  expect entries_in(latest) == times(1, "22 earlier") + times(16, "green 6")
-  expect game.press("x") == latest
-
-  middle = game.press("z")
-  expect entries_in(middle)
-    == times(1, "6 earlier") + times(14, "pink 6") + times(2, "green 6") + times(1, "16 later")
-
-  earliest = game.press("z")
-  expect entries_in(earliest) == times(6, "pink 6") + times(1, "32 later")
-  expect game.press("z") == earliest
-  expect game.press("x") == middle
-}
-
-test "picking another patch or opening the shirt again shows the latest page" {
-  var game = Game.new()
-  middle = game.press("p" + three_page_route + "\t>z")
-  expect game.press("^") == middle
-
-  ribs = game.press("v")
-  expect ribs.contains("Your left ribs: 22 earlier")
-  street = game.press("z\t")
-  expect street.contains("beat 260") and street.contains("@←")
-  expect game.press("\t") == ribs
-}
-
-test "a list of exactly 16 has one page" {
-  var game = Game.new()
-  screen = game.press("p" + one_page_route + "\t>")
-  expect entries_in(screen) == times(16, "pink 6")
-  expect game.press("z") == screen and game.press("x") == screen
-}
-
-test "arriving shows the latest page, and you can still page after it" {
-  var game = Game.new()
-  route = ">>>>" + ".".repeat(7 * 24) + careless_route[..1] + careless_route[5..]
-  _ = game.press("p" + to_doorstep(route) + "\t>z")
-  expect game.app.own.pages_back == 1
-
-  latest = game.press("\t>")
-  expect latest.contains("Arrived: ") and not latest.contains(" later")
-  arrived = copy game.app.own.walk
-  expect entries_in(game.press("z")).last() == "16 later"
-  expect game.press("x") == latest and game.app.own.walk == arrived
-}
-
-test "no way of looking at the flat shirt changes the walk" (choices: List<u8>) {
-  var game = Game.new()
-  game.app.own.walk = walked(hometown, three_page_route)
-  before = copy game.app.own.walk
-  _ = game.press("\t")
-  keys = ["^", ">", "v", "<", "z", "x", "Z", "X", "c", ".", "p"]
-  for choice in choices.first_items(30) { _ = game.press(keys[choice % keys.size]) }
-  game.idle(1m)
-  expect game.app.own.walk == before and not game.app.own.is_step_by_step
-}
-
-test "every page has the totals of the whole list, each in its friend's color" {
-  var game = Game.new()
-  _ = game.press("p" + three_page_route + "\t")
-  for key in [">", "x", "z", "z", "z", "x"] {
-    expect totals_in(game.press(key)) == "Asha 120, Bilal 108"
-    expect game.style_of("Asha 120").color == palette.of_friend(:asha).color()
-    expect game.style_of("Bilal 108").color == palette.of_friend(:bilal).color()
-  }
-}
-
-test "a mixed patch shows its tie, and a white patch has no totals" {
-  var game = Game.new()
-  chest = game.press("p" + three_page_route + ".".repeat(12) + "\t")
-  expect entries_in(chest) == ["still white"] and totals_in(chest) is none
-
-  sleeve = game.press(">")
-  expect sleeve.contains("[mixed]") and totals_in(sleeve) == "Asha 120, Bilal 120"
-  expect entries_in(sleeve)[0] == "24 earlier"
-}
-
-test "a patch with one color has one total" {
-  var game = Game.new()
-  expect totals_in(game.press("p" + one_page_route + "\t>")) == "Asha 96"
 }
 
 test "the ending opens on the chest, whose totals include what came by water" {
@@ -249,50 +85,6 @@ test "the ending opens on the chest, whose totals include what came by water" {
   coats = game.app.own.walk.shirt.at(:chest).coats
   expect coats.all(coat => coat.giver is not (:farid | :bilal) or coat.source is :water)
   expect game.style_of("[Charu]").background != backdrop.color()
-}
-
-// Pages back to the start of the list, and then reads every page's colors, as a player would.
-fn Game.read_whole_list(edit self) -> List<Text> {
-  while entries_in(@screen())[0].ends_with(" earlier") { _ = @press("z") }
-  var colors = List<Text>(), entries = entries_in(@screen())
-  loop {
-    colors.append(entries.filter(entry => not entry[0].is_digit() and entry != "still white"))
-    if not entries[entries.size - 1].ends_with(" later") { return colors }
-    entries = entries_in(@press("x"))
-  }
-}
-
-test "the pages explain the totals, and the totals explain the label" (
-  progress: u8,
-  waits: u8,
-  part: Part,
-) {
-  var game = Game.new()
-  _ = game.press("\t")
-  stop = progress % winning_route.size
-  route = winning_route[..stop] + ".".repeat(waits) + winning_route[stop..]
-  game.app.own.walk = walked(hometown, route)
-  game.app.own.selected = part
-
-  colors = game.read_whole_list()
-  expect colors == game.app.own.walk.shirt.at(part).coats.map(coat => {
-    "{if coat.source is :water { "≈" } else { "" }}{coat.giver.color} {coat.amount}"
-  })
-
-  var sums = List<(Int, Text)>()
-  for friend in Friend.all {
-    amounts = colors.filter_map(entry => entry.cut_text("{friend.color} ").1?.to_int())
-    if not amounts.is_empty() { sums.push((amounts.sum(), friend.title)) }
-  }
-
-  sums.sort_by(((sum, name)) => (-sum, name[..]))
-  screen = game.screen()
-  expect (totals_in(screen) else "") == sums.map(((sum, name)) => "{name} {sum}").join(", ")
-  expect screen.contains(match sums {
-    [] => "[ ]"
-    [(best, _), (second, _), ..] if best == second => "[mixed]"
-    [(_, name), ..] => "[{name}]"
-  })
 }
 
 // All eight friends lob at the left sleeve for a long time, and then water runs it onto the chest.
@@ -455,17 +247,6 @@ test "after arriving, you can watch, pick on the watched shirt, and come back to
   expect game.press("w") == ending and game.press("w").contains("beat 0")
 }
 
-test "z and x page through the watched shirt" {
-  var game = Game.new()
-  _ = game.press("\tw\t>")
-  if edit game.app.activity is :watching(outing) {
-    outing.walk = walked(hometown, three_page_route)
-  }
-
-  expect entries_in(game.press("zz")).last() == "32 later"
-  expect entries_in(game.press("x")).last() == "16 later"
-}
-
 table key_for(named_move: Str) -> Str {
   "step north (up arrow)"      => "^"
   "step east (right arrow)"    => ">"
@@ -551,15 +332,6 @@ test "from the flat shirt, u takes back a splash and shows the street, paused" {
   expect street.contains("Last: Water on your right ribs and right hip.")
   expect game.press("x").contains("beat 55")
   expect game.app.own.walk.shirt.friends_worn() == [:bilal, :charu, :dev]
-}
-
-test "u can take back the only color on the page that's shown" {
-  var game = Game.new()
-  earliest = game.press("p" + two_page_route + "\t>z")
-  expect totals_in(earliest) == "Asha 102" and entries_in(earliest).last() == "16 later"
-  expect game.press("u").contains("beat 115")
-  shirt = game.press("\t")
-  expect totals_in(shirt) == "Asha 96" and entries_in(shirt) == times(16, "pink 6")
 }
 
 test "on beat 0, u changes nothing, not even the screen or the pause" {

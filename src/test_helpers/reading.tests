@@ -76,3 +76,6 @@ pub fn towns_in(screen: Str) -> List<Text> {
     cell.replace("[", "").replace("]", "").words().list().join(" ")
   })
 }
+
+// A run of equal entries, to compare with those on a page.
+pub fn times(count: Size, entry: Str) -> List<Text> { List.filled(count, Text(entry)) }
