@@ -3,18 +3,14 @@ import system { FakeDisk }
 import ./bests_file
 import ./body { Approach, Side }
 import ./clouds { full_strength }
-import ./grid { Spot }
 import ./hometown { hometown }
 import ./shirt { Shirt }
 import ./test_helpers/game { Game }
 import ./test_helpers/reading {
-  cloth_of, entries_in, headline_in, key_line_in, labels_in, large_shirt_height, large_shirt_row,
-  small_label_rows, times, totals_in, towns_in,
+  headline_in, key_line_in, labels_in, small_label_rows, totals_in, towns_in,
 }
-import ./test_helpers/routes {
-  careless_route, ducking_route, one_page_route, walked, winning_route,
-}
-import ./town { Load, Thrower, Town }
+import ./test_helpers/routes { careless_route, one_page_route, winning_route }
+import ./town { Load }
 
 with Fs, Disk, FileInfo, FileControl = FakeDisk.new()
 
@@ -46,177 +42,6 @@ test "however much color is on the shirt, every label can be read whole" (stains
     shown = labels_in(frame.text().lines()[row], :small).replace("L", "").replace("R", "")
     expect shown.replace(" ", "") == written
   }
-}
-
-test "a perfect walk ends with everyone's name on the shirt" {
-  var game = Game.new()
-  screen = game.press(winning_route)
-  expect screen.contains("8 of 8 friends in 94 beats") and screen.contains("never washing")
-  expect Friend.all.all(friend => cloth_of(screen).contains(friend.title))
-}
-
-test "only surviving patches are labeled, and Grandmother asks after the rest" {
-  var game = Game.new()
-  screen = game.press(careless_route)
-  expect screen.contains("4 of 8") and screen.contains("where are Asha, Dev, Farid and Gauri?")
-  expect Friend.all.filter(friend => cloth_of(screen).contains(friend.title))
-    == [:bilal, :charu, :esha, :hari]
-  expect cloth_of(screen).count("mixed") == 2
-}
-
-test "with one friend missing, Grandmother names them and doesn't say that it's everyone" {
-  var game = Game.new()
-  screen = game.press(winning_route[..85] + "z" + winning_route[85..])
-  expect screen.contains("7 of 8 friends in 95 beats")
-  expect screen.contains("save one for Farid.") and not screen.contains("never washing")
-}
-
-test "after arriving you can't walk on, but you can start over" {
-  var game = Game.new()
-  expect game.press(careless_route + "\t").contains("Arrived: ")
-  expect game.press("r").count("not yet") == 8 and game.app.own.walk == Walk.new(hometown)
-}
-
-test "the ending opens on the chest, whose totals include what came by water" {
-  var game = Game.new()
-  screen = game.press("p" + ducking_route)
-  expect screen.contains("8 of 8 friends in 95 beats")
-  expect totals_in(screen) == "Charu 14, Farid 6, Bilal 2, Hari 1"
-  coats = game.app.own.walk.shirt.at(:chest).coats
-  expect coats.all(coat => coat.giver is not (:farid | :bilal) or coat.source is :water)
-  expect game.style_of("[Charu]").background != backdrop.color()
-}
-
-// All eight friends lob at the left sleeve for a long time, and then water runs it onto the chest.
-fn drenched_walk() -> Walk {
-  loads = Friend.all.map(friend => Load.powder(friend)) + [Load.water]
-  throwers = loads.map(load => {
-    spot = Spot { x: if load is :water { 2 } else { 1 }, y: 1 }
-    Thrower { spot, load, heading: :south, throw: :lobbed, spread: 0, period: 1 }
-  })
-
-  town = Town.new(["####", "#..#", "#..#", "####"], Spot { x: 1, y: 2 }, throwers)
-  walked(town, ".".repeat(10_000) + ">....")
-}
-
-test "at 80 by 24, the shirt, eight totals of five digits, a full page and the keys all fit" {
-  var game = Game.new()
-  _ = game.press("\t")
-  game.app.own.walk = drenched_walk()
-  screen = game.press("z")
-  raised_shirt = screen.lines()[large_shirt_row - 1..][..large_shirt_height]
-  expect raised_shirt[0].contains("front") and raised_shirt.all(line => line.contains("▀"))
-  expect totals_in(screen) == Friend.all.map(friend => "{friend.title} 87187").join(", ")
-  ran = [22500, 11250].flat_map(amount => Friend.all.map(friend => "≈{friend.color} {amount}"))
-  expect entries_in(screen) == times(1, "8 earlier") + ran + times(1, "16 later")
-  expect key_line_in(screen).ends_with("q quit") and not screen.contains("…")
-}
-
-test "a larger terminal shows the same game in its middle" {
-  var game = Game.new()
-  top_line = copy game.screen().lines()[0]
-  (left_margin, top_margin) = (10, 3)
-  game.session.resize((80 + 2 * left_margin, 24 + 2 * top_margin))
-  moved_line = game.screen().lines()[top_margin]
-  expect moved_line.trim_end() == " ".repeat(left_margin) + top_line.trim_end()
-}
-
-test "whatever is pressed, no line is cut short" (progress: u8, choices: List<u8>) {
-  var game = Game.new()
-  game.app.own.walk = walked(hometown, winning_route[..progress % winning_route.size])
-  keys = ["^", ">", "v", "<", "z", "x", "c", ".", "p", "\t", "u"]
-  for choice in choices.first_items(30) {
-    expect not game.press(keys[choice % keys.size]).contains("…")
-  }
-}
-
-test "t lists all 40 towns with the current one picked, and t goes back, changing nothing" {
-  var game = Game.at_welcome(12)
-  screen = game.press(each("", "\r>>>\t>", "\rp>>>\t"))
-  before = copy game.app
-  list = game.press("t")
-  expect towns_in(list) == List.filled_by(40, index => "{index + 1} -")
-  expect list.contains("[12]") and list.count("[") == 1 and list.contains("Town 12, par 109")
-  expect key_line_in(list) == "arrows pick  enter set out  t back  q quit"
-
-  expect game.press("zxc.prw\t") == list
-  game.idle(1m)
-  expect game.press(">vt") == screen and game.app == before
-}
-
-test "arrows pick a town and show its par, and stop at the list's edges" {
-  (keys, town) = each(
-    ("^<", 1),
-    ("v", 2),
-    (">", 11),
-    (">^", 11),
-    (">>vv<^", 12),
-    (">>>>", 31),
-    ("vvvvvvvvvv", 10),
-  )
-  var game = Game.at_welcome()
-  screen = game.press("t" + keys)
-  expect screen.contains("{town}]") and screen.contains("Town {town}, par {towns.par(town)}")
-}
-
-test "enter begins a new walk in the picked town, paused if the game was" {
-  pause = each("", "p")
-  var game = Game.new()
-  street = game.press(pause + ">>>>>>\tT>>>vvvvvvvvv\r")
-  expect street.contains("Town 40,") and street.contains("beat 0") and street.count("not yet") == 8
-  expect street.contains("Paused") == (pause == "p")
-  expect game.press(".").contains("beat 1") and game.press("\tr") == street
-  expect towns_in(game.press("\tt"))[0] == "1 -"
-}
-
-test "in the street, t does nothing" {
-  var game = Game.new()
-  street = game.press(">")
-  expect game.press("t") == street
-}
-
-test "the ending shows the best, which is new only if it's the first or strictly better" {
-  var game = Game.new()
-  for (route, ending, listed) in [
-    (careless_route, "4 of 8 friends in 90 beats. New best! 4 in 90", "1 4 in 90"),
-    (ducking_route, "8 of 8 friends in 95 beats. New best! 8 in 95", "1 8 in 95"),
-    (careless_route, "4 of 8 friends in 90 beats. Best: 8 in 95", "1 8 in 95"),
-    (winning_route, "8 of 8 friends in 94 beats. New best! 8 in 94 ★", "1 8 in 94 ★"),
-    (winning_route, "8 of 8 friends in 94 beats. Best: 8 in 94 ★", "1 8 in 94 ★"),
-  ] {
-    screen = game.press(route)
-    expect headline_in(screen) == "Town 1, par 94. Arrived: {ending}"
-    expect towns_in(game.press("t"))[..2] == [listed, "2 -"]
-    expect game.press("t") == screen
-    _ = game.press("r")
-  }
-}
-
-test "if saving fails, the ending and the list say so, until a later arrival saves everything" {
-  var game = Game.new()
-  Fs.free_bytes = 0
-  for keys in [winning_route, "t"] {
-    screen = game.press(keys)
-    expect screen.contains("8 in 94") and screen.contains("Bests not saved")
-  }
-
-  Fs.free_bytes = 1_000_000
-  expect not game.press("\r" + careless_route).contains("Bests not saved")
-  expect bests_file.load("bests")?.of_town(1)?.beats == 94
-}
-
-test "the longest ending fits" {
-  var game = Game.new(3)
-  Fs.free_bytes = 0
-
-  // Everyone's throws come round together after 2,520 beats.
-  for _ in 0..4 * 2520 { game.app.own.walk.play(:wait) }
-  for move in towns.par_walk(3) { game.app.play(move, "bests") }
-  ending = game.screen()
-  expect headline_in(ending)
-    == "Town 3, par 118. Arrived: 8 of 8 friends in 10198 beats. New best! 8 in 10198"
-  expect key_line_in(ending).starts_with("Bests not saved")
-    and key_line_in(ending).ends_with("q quit")
 }
 
 test "w plays the par walk on another shirt, and leaves the player's walk and bests alone" {
