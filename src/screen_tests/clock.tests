@@ -102,3 +102,13 @@ test "the watched walk moves every 0.6 s, and its pause isn't the player's" {
   street = game.press("w\t")
   expect street.contains("beat 0") and not street.contains("Paused")
 }
+
+test "space sets out and takes no beat, and a terminal that's too small keeps the walk as it was" {
+  var game = Game.at_welcome()
+  expect game.press(".").contains("beat 0")
+  before = game.press("p>>>>")
+  game.session.resize((79, 24))
+  _ = game.press(">u\t")
+  game.session.resize((80, 24))
+  expect game.screen() == before and before.contains("beat 4")
+}

@@ -1,11 +1,13 @@
 // The ending: the score, what Grandmother says, and the town's best.
 import system { FakeDisk }
+import ../app { App }
 import ../bests_file
 import ../friends { Friend }
 import ../hometown { hometown }
 import ../palette { backdrop }
+import ../shirt { Shirt }
 import ../test_helpers/game { Game }
-import ../test_helpers/reading { cloth_of, headline_in, totals_in, towns_in }
+import ../test_helpers/reading { cloth_of, headline_in, totals_in, towns_in, verdict_in }
 import ../test_helpers/routes { careless_route, ducking_route, winning_route }
 import ../walk { Walk }
 
@@ -78,4 +80,30 @@ test "if saving fails, the ending and the list say so, until a later arrival sav
   Fs.free_bytes = 1_000_000
   expect not game.press("\r" + careless_route).contains("Bests not saved")
   expect bests_file.load("bests")?.of_town(1)?.beats == 94
+}
+
+test "arriving with a white shirt sets a best, which the next game lists" {
+  route = ">>vvv.............>>>>>>>>>>^^>>>>>>>>>^c>>>>>>>>vv>>>^>"
+    + ">>>>>>>>v>>>>>v>>>>>>>>>>>>>>>>>>>>>>>>....^^^>>>>"
+  var game = Game.new(14)
+  ending = game.press("p" + route)
+  expect game.app.own.walk.shirt == Shirt.new()
+  expect headline_in(ending)
+    == "Town 14, par 89. Arrived: 0 of 8 friends in 106 beats. New best! 0 in 106"
+  expect verdict_in(ending)
+    == `"But where are Asha, Bilal, Charu, Dev, Esha, Farid, Gauri and Hari?"`
+  expect ending.contains("Your chest: still white") and totals_in(ending) is none
+
+  var next_game = Game.at_welcome()
+  next_game.app = App.new(1, bests_file.load("bests"))
+  expect towns_in(next_game.press("t")).has("14 0 in 106")
+}
+
+test "beating par earns a star, and par stays as it was" {
+  route = "^>^^>>>>^>^>>>>^>>>vv>>v>>>>>>>>>>>v>>>>>>z>>^>>>vv>>>>^"
+    + "^>>>>>>>^>>>>v>>>>>>>>>>>>>>>v>>>^>>>^>^>>^x>>>>>"
+  var game = Game.new(13)
+  expect headline_in(game.press("p" + route)).ends_with("New best! 8 in 105 ★")
+  list = game.press("t")
+  expect towns_in(list).has("13 8 in 105 ★") and list.contains("Town 13, par 112")
 }

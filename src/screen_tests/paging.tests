@@ -147,3 +147,16 @@ test "the pages explain the totals, and the totals explain the label" (
     [(_, name), ..] => "[{name}]"
   })
 }
+
+test "coming back from the list or from watching shows the page that you left" {
+  var game = Game.new()
+  page = game.press("p" + two_page_route + "\t>z")
+  expect totals_in(page) == "Asha 102" and page.contains("Your left sleeve: pink 6 → 16 later")
+  expect game.press("tvt") == page
+
+  watched_shirt = game.press("w....\t")
+  expect game.press(".") == watched_shirt
+  watched_street = game.press("\t")
+  expect watched_street.contains("Watching") and watched_street.contains("beat 4")
+  expect game.press("w") == page
+}
