@@ -18,6 +18,8 @@ table WayOut | status: Int {
   q          | 0
   ctrl_c     | 130
   sigterm    | 143
+  sigint     | 130
+  sigquit    | 131
   hangup     | 129
 }
 
@@ -27,6 +29,8 @@ fn leave(game: HostProcess, way: WayOut) -> Text {
     :q => game.type_text("q")
     :ctrl_c => game.type_text("\x03")
     :sigterm => game.signal(:term)
+    :sigint => game.signal(:int)
+    :sigquit => game.signal(:quit)
     :hangup => game.signal(:hup)
   }
 

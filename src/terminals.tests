@@ -71,3 +71,8 @@ test "true color stays, NO_COLOR turns color off, and other terminals keep their
   shown = colors_under(settings.words().list())
   expect not shown.is_empty() and shown.all(color => depth_of(color) == depth)
 }
+
+test "outside tmux, GNU screen gets 256 colors even if COLORTERM says true color" with scenarios {
+  shown = colors_under(["TERM=screen-256color", "COLORTERM=truecolor"])
+  expect shown.size == 8 and shown.all(color => depth_of(color) is :two_fifty_six)
+}
