@@ -9,11 +9,11 @@ import ./flat_view
 import ./forecast
 import ./friends { Friend }
 import ./list_view
+import ./map_view
 import ./outing { Outing }
 import ./palette { backdrop, colored, gray, marigold, white }
 import ./patch { Patch }
 import ./shirt_view { Cut }
-import ./street_view
 import ./towns { TownNumber }
 import ./walk { Move, Walk }
 
@@ -110,7 +110,7 @@ fn draw_street(outing: Outing, remarks: [Run]) {
   })
 
   ui.canvas(height: :fixed(outing.walk.town.rows.size), (edit frame) => {
-    street_view.draw(edit frame, outing.walk)
+    map_view.draw(edit frame, outing.walk)
 
     // A town's top row is all roofs, so a sign there hides nothing that matters.
     sign: List<Run> = [colored(" {commentary.town_and_par(outing.town_number)} ", white)]
