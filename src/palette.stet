@@ -34,6 +34,8 @@ pub const marigold = Rgb(255, 190, 70)
 // Darker than any cloth and brighter than the backdrop, so that it shows against both.
 pub const plum = Rgb(140, 0, 140)
 
+pub const banner = backdrop.on(marigold, bold: true)
+
 pub fn colored(text: Str, color: Rgb) -> Run { Run { text, style: color.on(backdrop) } }
 
 pub table of_friend(friend: Friend) -> Rgb {
