@@ -1,16 +1,15 @@
 // Which screen is showing, and what each key does there. Each screen is drawn in its own file,
 // apart from the line that names its keys.
 import extra/term_ui as ui
-import extra/tui { Key }
 import ./app { App }
 import ./flat_view
+import ./keyboard { is_pressed, pressed_arrow, pressed_move }
 import ./list_view
 import ./outing { Outing }
 import ./palette { backdrop, colored, gray, marigold, white }
 import ./remarks
 import ./street_view
 import ./towns { TownNumber }
-import ./walk { Move }
 import ./welcome_view
 
 const min_columns = 80
@@ -19,23 +18,7 @@ const min_rows = 24
 // How long the clouds wait for a player who does nothing.
 const idle_beat = 600ms
 
-const move_keys: List<(Key, Move)> = [
-  (:up, :step(:north)),
-  (:right, :step(:east)),
-  (:down, :step(:south)),
-  (:left, :step(:west)),
-  (:char('z'), :turn_left),
-  (:char('x'), :turn_right),
-  (:char('c'), :duck_or_stand),
-  (:char(' '), :wait),
-]
-
-// Letters work in either case, so that Caps Lock makes no difference.
-fn is_pressed(key: Key) -> Bool {
-  ui.is_pressed(key) or (key is :char(letter) and ui.is_pressed(:char(letter.upper_ascii())))
-}
-
-pub fn show(edit app: App, bests_file: Path?) {
+pub fn show(edit app: App, bests_path: Path?) {
   ui.column(height: :fill, style: white.on(backdrop), () => ui.with_size((columns, rows) => {
     if columns < min_columns or rows < min_rows {
       return ui.text("Make the terminal at least {min_columns} by {min_rows} to play, or press q.")
@@ -45,7 +28,7 @@ pub fn show(edit app: App, bests_file: Path?) {
     ui.column(height: :fill, padding: margins, () => match app.activity {
       :playing => match app.own.screen {
         :welcome => welcome(edit app)
-        :street => street(edit app, bests_file)
+        :street => street(edit app, bests_path)
         :flat_shirt => flat_shirt(edit app)
       }
       :choosing(picked) => town_list(edit app, picked)
@@ -63,26 +46,23 @@ fn welcome(edit app: App) {
   if is_pressed(:enter) or is_pressed(:char(' ')) { app.own.screen = :street }
 }
 
-fn street(edit app: App, bests_file: Path?) {
+fn street(edit app: App, bests_path: Path?) {
   street_view.show(app.own, [])
   key_line(
     "arrows step  z x turn  c duck  space wait  u undo  {pause_key(app.own)}  tab shirt  q quit"
   )
 
-  for (key, move) in move_keys {
-    if is_pressed(key) { app.play(move, bests_file) }
-  }
-
+  if pressed_move() is some(move) { app.play(move, bests_path) }
   if is_pressed(:char('u')) { app.own.take_back() }
-  take_tab_and_pause(edit app.own)
-  if is_beat_due(app.own) { app.play(:wait, bests_file) }
+  handle_tab_and_pause(edit app.own)
+  if is_beat_due(app.own) { app.play(:wait, bests_path) }
 }
 
 fn pause_key(outing: Outing) -> Str {
   if outing.is_step_by_step { "p unpause" } else { "p pause" }
 }
 
-fn take_tab_and_pause(edit outing: Outing) {
+fn handle_tab_and_pause(edit outing: Outing) {
   if is_pressed(:tab) { outing.lay_shirt_flat() }
   if is_pressed(:char('p')) { outing.is_step_by_step = not outing.is_step_by_step }
 }
@@ -110,7 +90,7 @@ fn flat_shirt(edit app: App) {
     is_unsaved: app.own.walk.has_arrived() and app.file_state is not :fine,
   )
 
-  take_flat_shirt_keys(edit app.own)
+  handle_flat_shirt_keys(edit app.own)
   if is_pressed(:char('u')) { app.own.take_back() }
   if is_pressed(:char('r')) { app.start_walk(app.own.town_number) }
   if is_pressed(:char('w')) { app.watch() }
@@ -121,11 +101,8 @@ fn flat_shirt_keys(outing: Outing) -> Text {
   "arrows pick  z x page" + if outing.walk.has_arrived() { "" } else { "  tab walk on" }
 }
 
-fn take_flat_shirt_keys(edit outing: Outing) {
-  for (key, move) in move_keys {
-    if move is :step(direction) and is_pressed(key) { outing.select_toward(direction) }
-  }
-
+fn handle_flat_shirt_keys(edit outing: Outing) {
+  if pressed_arrow() is some(direction) { outing.select_toward(direction) }
   if is_pressed(:char('z')) { outing.go_to_page(outing.pages_back + 1) }
   if is_pressed(:char('x')) { outing.go_to_page(outing.pages_back - 1) }
   if not outing.walk.has_arrived() and is_pressed(:tab) { outing.screen = :street }
@@ -151,14 +128,14 @@ fn watched_street(edit outing: Outing) {
   street_view.show(outing, [remarks.watching, remarks.next_move(move, outing.walk.pose)])
   key_line("space next move  {pause_key(outing)}  tab shirt  w stop watching  q quit")
 
-  take_tab_and_pause(edit outing)
+  handle_tab_and_pause(edit outing)
   if is_pressed(:char(' ')) or is_beat_due(outing) { outing.play(move) }
 }
 
 fn watched_shirt(edit outing: Outing) {
   flat_view.show(outing, remarks.watching)
   key_line("{flat_shirt_keys(outing)}  w stop watching  q quit")
-  take_flat_shirt_keys(edit outing)
+  handle_flat_shirt_keys(edit outing)
 }
 
 fn town_list(edit app: App, picked: TownNumber) {
@@ -169,10 +146,8 @@ fn town_list(edit app: App, picked: TownNumber) {
   list_view.show(picked, app.bests)
   key_line("arrows pick  enter set out  t back  q quit", is_unsaved: app.file_state is not :fine)
 
-  for (key, move) in move_keys {
-    if move is :step(direction) and is_pressed(key) {
-      app.activity = :choosing(list_view.beside(picked, direction) else picked)
-    }
+  if pressed_arrow() is some(direction) {
+    app.activity = :choosing(list_view.beside(picked, direction) else picked)
   }
 
   if is_pressed(:enter) { app.start_walk(picked) }
