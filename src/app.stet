@@ -23,21 +23,21 @@ pub data App {
 // `saved` is none if the file of bests couldn't be read.
 pub fn App.new(town: TownNumber, saved: Bests?) -> App {
   App {
-    own: Outing(town, :welcome, is_step_by_step: false),
+    own: Outing(town, :welcome, is_paused: false),
     bests: saved else Bests.new(),
     file_state: if saved is none { :load_failed } else { :fine },
   }
 }
 
 pub fn App.start_walk(edit self, town: TownNumber) {
-  @own = Outing(town, :street, @own.is_step_by_step)
+  @own = Outing(town, :street, @own.is_paused)
   @activity = :playing
 }
 
 pub fn App.open_list(edit self) { @activity = :choosing(@own.town_number) }
 
 pub fn App.watch(edit self) {
-  @activity = :watching(Outing(@own.town_number, :street, @own.is_step_by_step))
+  @activity = :watching(Outing(@own.town_number, :street, @own.is_paused))
 }
 
 // Makes a move in the player's own walk, and records their score if it arrives.

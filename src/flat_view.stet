@@ -18,9 +18,9 @@ const text_rows = 6
 
 // The remark goes on the end of the headline.
 pub fn show(outing: Outing, remark: Run?) {
-  Outing { town_number, walk, selected, pages_back, .. } = outing
-  patch = walk.shirt.at(selected)
-  rows = totals(patch) + history(selected, page_of(patch.coats, pages_back))
+  Outing { town_number, walk, picked, pages_back, .. } = outing
+  patch = walk.shirt.at(picked)
+  rows = totals(patch) + history(picked, page_of(patch.coats, pages_back))
 
   text = "{town_and_par(town_number)}. {progress(walk)}"
   var headline: List<Run> = [Run { text, style: marigold.on(backdrop, bold: true) }]
@@ -33,7 +33,7 @@ pub fn show(outing: Outing, remark: Run?) {
       edit frame,
       walk.shirt,
       :large,
-      part => label(walk.shirt.at(part), part == selected),
+      part => label(walk.shirt.at(part), part == picked),
     )
   })
 
@@ -58,9 +58,9 @@ fn verdict(walk: Walk) -> Text {
   }
 }
 
-fn label(patch: Patch, is_selected: Bool) -> List<Run> {
+fn label(patch: Patch, is_picked: Bool) -> List<Run> {
   name = patch.keeper()?.title else if patch.coats.is_empty() { "" } else { "mixed" }
-  if is_selected {
+  if is_picked {
     return [Run { text: "[{name.pad_end(1)}]", style: white.on(plum, bold: true) }]
   }
 

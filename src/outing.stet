@@ -15,17 +15,17 @@ pub data Outing {
   town_number: TownNumber,
   walk: Walk,
   screen: Screen,
-  selected: Part = :chest,
-  // Which page of the selected patch's list the flat shirt shows. The latest is 0.
+  picked: Part = :chest,
+  // Which page of the picked patch's list the flat shirt shows. The latest is 0.
   pages_back: Int = 0,
-  // Whether the clouds hold still between moves, or drift on by themselves.
-  is_step_by_step: Bool,
+  // A paused walk can still be played, but no beat passes by itself.
+  is_paused: Bool,
   // Each change in the line about what last happened, oldest first.
   reports: List<Report> = [],
 }
 
-pub fn Outing.new(town_number: TownNumber, screen: Screen, is_step_by_step: Bool) -> Outing {
-  Outing { town_number, walk: Walk.new(towns.numbered(town_number)), screen, is_step_by_step }
+pub fn Outing.new(town_number: TownNumber, screen: Screen, is_paused: Bool) -> Outing {
+  Outing { town_number, walk: Walk.new(towns.numbered(town_number)), screen, is_paused }
 }
 
 pub fn Outing.news(self) -> Str { @reports.last()?.text else "" }
@@ -45,14 +45,14 @@ pub fn Outing.take_back(edit self) {
   claim if old @walk.beat == 0 or (old @walk).has_arrived() {
     identical(self, old self)
   } else {
-    @walk.beat == old @walk.beat - 1 and @screen is :street and @is_step_by_step
+    @walk.beat == old @walk.beat - 1 and @screen is :street and @is_paused
   }
 
   if not @walk.can_take_back() { return }
   if @reports.last()?.beat == @walk.beat { _ = @reports.pop() }
   @walk.take_back()
   @screen = :street
-  @is_step_by_step = true
+  @is_paused = true
 }
 
 // The move that the town's par walk makes after this many beats, or none if it has arrived by then.
@@ -65,26 +65,26 @@ pub fn Outing.lay_shirt_flat(edit self) {
   @pages_back = 0
 }
 
-// Sideways, the selection goes around the shirt. To an onlooker's right is counterclockwise.
-pub fn Outing.select_toward(edit self, direction: Direction) {
+// Sideways, the pick goes around the shirt. To an onlooker's right is counterclockwise.
+pub fn Outing.pick_toward(edit self, direction: Direction) {
   claim identical(@walk, old @walk)
-  claim @pages_back == if @selected == old @selected { old @pages_back } else { 0 }
+  claim @pages_back == if @picked == old @picked { old @pages_back } else { 0 }
 
-  side = Side.all[(Int(@selected.side) - direction.east_by).floor_mod(Side.all.size)]
-  height = @selected.height - direction.south_by
+  side = Side.all[(Int(@picked.side) - direction.east_by).floor_mod(Side.all.size)]
+  height = @picked.height - direction.south_by
   if Part.all.first_where(part => part.side == side and part.height == height) is some(next) {
-    @selected = next
+    @picked = next
     @pages_back = 0
   }
 }
 
 // Does nothing if there's no such page.
 pub fn Outing.go_to_page(edit self, pages_back: Int) {
-  claim if has_page(@walk.shirt.at(@selected).coats, pages_back) {
+  claim if has_page(@walk.shirt.at(@picked).coats, pages_back) {
     identical(self, Outing { ..old self, pages_back })
   } else {
     identical(self, old self)
   }
 
-  if has_page(@walk.shirt.at(@selected).coats, pages_back) { @pages_back = pages_back }
+  if has_page(@walk.shirt.at(@picked).coats, pages_back) { @pages_back = pages_back }
 }

@@ -45,7 +45,7 @@ pub fn show(outing: Outing, remarks: [Run]) {
 
     ui.column(width: :fill, () => {
       friend_list(outing.walk)
-      if outing.is_step_by_step { ui.label("Paused", style: banner, align: :center) }
+      if outing.is_paused { ui.label("Paused", style: banner, align: :center) }
     })
   })
 }

@@ -59,17 +59,17 @@ fn street(edit app: App, bests_path: Path?) {
 }
 
 fn pause_key(outing: Outing) -> Str {
-  if outing.is_step_by_step { "p unpause" } else { "p pause" }
+  if outing.is_paused { "p unpause" } else { "p pause" }
 }
 
 fn handle_tab_and_pause(edit outing: Outing) {
   if is_pressed(:tab) { outing.lay_shirt_flat() }
-  if is_pressed(:char('p')) { outing.is_step_by_step = not outing.is_step_by_step }
+  if is_pressed(:char('p')) { outing.is_paused = not outing.is_paused }
 }
 
 // The timer is named after the beat, so every move starts it again.
 fn is_beat_due(outing: Outing) -> Bool {
-  not outing.is_step_by_step and ui.after("beat {outing.walk.beat}", idle_beat)
+  not outing.is_paused and ui.after("beat {outing.walk.beat}", idle_beat)
 }
 
 fn flat_shirt(edit app: App) {
@@ -102,7 +102,7 @@ fn flat_shirt_keys(outing: Outing) -> Text {
 }
 
 fn handle_flat_shirt_keys(edit outing: Outing) {
-  if pressed_arrow() is some(direction) { outing.select_toward(direction) }
+  if pressed_arrow() is some(direction) { outing.pick_toward(direction) }
   if is_pressed(:char('z')) { outing.go_to_page(outing.pages_back + 1) }
   if is_pressed(:char('x')) { outing.go_to_page(outing.pages_back - 1) }
   if not outing.walk.has_arrived() and is_pressed(:tab) { outing.screen = :street }

@@ -43,7 +43,7 @@ test "no way of looking at the flat shirt changes the walk" (choices: List<u8>) 
   keys = ["^", ">", "v", "<", "z", "x", "Z", "X", "c", ".", "p"]
   for choice in choices.first_items(30) { _ = game.press(keys[choice % keys.size]) }
   game.idle(1m)
-  expect game.app.own.walk == before and not game.app.own.is_step_by_step
+  expect game.app.own.walk == before and not game.app.own.is_paused
 }
 
 test "the flat shirt has each giver's name on their own patches, and marks the colors that ran" {
@@ -79,7 +79,7 @@ fn distance(a: tui.Color, b: tui.Color) -> Int {
 test "on every patch, the picked label is far in color from the backdrop and from all the cloth" {
   var game = Game.new()
   _ = game.press(each("\t", careless_route, winning_route))
-  game.app.own.selected = each(Part.all)
+  game.app.own.picked = each(Part.all)
   picked = game.style_of("[")
   expect picked == game.style_of("]") and distance(picked.color, picked.background) > 200
   expect distance(picked.background, backdrop.color()) > 120

@@ -125,7 +125,7 @@ test "the pages explain the totals, and the totals explain the label" (
   stop = progress % winning_route.size
   route = winning_route[..stop] + ".".repeat(waits) + winning_route[stop..]
   game.app.own.walk = walked(hometown, route)
-  game.app.own.selected = part
+  game.app.own.picked = part
 
   colors = game.read_whole_list()
   expect colors == game.app.own.walk.shirt.at(part).coats.map(coat => {
