@@ -1,7 +1,7 @@
-// The town that the game is played in.
+// Town 1, which is drawn by hand, and its par walk. layout.stet lays out the other towns.
 import ./body { Throw }
 import ./grid { Direction, Spot }
-import ./town { District, Load, Period, Thrower, Town, find_mark }
+import ./town { Stretch, Load, Period, Thrower, Town, find_mark }
 
 // # is a house, T a tree, = a cart, @ the start and + grandmother's door. Letters are friends, and
 // digits are children with water.
@@ -47,17 +47,17 @@ const throwers: List<Thrower> = [
   thrower('4', :water, :south, :full, spread: 1, period: 9),
 ]
 
-const districts: List<District> = [
-  District(0, "Your street", "Head east. Turn to choose the side that Asha colors."),
-  District(13, "The bazaar", "Behind a cart, only your top patch is open."),
-  District(24, "Sweets Lane", "Charu throws high. Duck behind a cart to stay clean."),
-  District(36, "Well Square", "Little Dev throws low. Water makes colors run!"),
-  District(51, "The crossroads", "Two friends at once, on opposite sides."),
-  District(61, "The old arch", "Duck the first jet. Pick a side for the second."),
-  District(70, "Grandmother's", "Two more friends, and then the golden door."),
+const stretches: List<Stretch> = [
+  Stretch(0, "Your street", "Head east. Turn to choose the side that Asha colors."),
+  Stretch(13, "The bazaar", "Behind a cart, only your top patch is open."),
+  Stretch(24, "Sweets Lane", "Charu throws high. Duck behind a cart to stay clean."),
+  Stretch(36, "Well Square", "Little Dev throws low. Water makes colors run!"),
+  Stretch(51, "The crossroads", "Two friends at once, on opposite sides."),
+  Stretch(61, "The old arch", "Duck the first jet. Pick a side for the second."),
+  Stretch(70, "Grandmother's", "Two more friends, and then the golden door."),
 ]
 
-pub const hometown = Town.new(plan, marked('@'), throwers, districts)
+pub const hometown = Town.new(plan, marked('@'), throwers, stretches)
 
 pub const par_route = ">>>>>>>>>>>>>>>^>>>>>>>>>v>>>>>>>x>^>>>>>>>>>>>>>>>>>>>>"
   + "v>>>>>>>>>^z>>>>>>>>>>^>>xc>>>v>>>>>v>"

@@ -34,8 +34,8 @@ test "no route, pose or timing avoids the second jet" {
   expect not can_avoid(hometown, jet('3'), may_duck: true)
 }
 
-test "each thrower stands in the district whose tip is about them" {
-  expect "ABCD1EF23GH4".bytes.map(mark => hometown.district_at(marked(mark)).title).join(", ")
+test "each thrower stands in the stretch whose tip is about them" {
+  expect "ABCD1EF23GH4".bytes.map(mark => hometown.stretch_at(marked(mark)).title).join(", ")
     == "Your street, The bazaar, Sweets Lane, Well Square, Well Square, The crossroads, "
       + "The crossroads, The old arch, The old arch, Grandmother's, Grandmother's, Grandmother's"
 }

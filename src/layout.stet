@@ -1,18 +1,18 @@
-// Puts a town together from stretches, by random choices that its seed repeats on every run.
+// Puts a town together from templates, by random choices that its seed repeats on every run.
 import random { Rng }
 import ./body { Throw }
 import ./clouds { drift_to }
 import ./distances { steps_to_door }
 import ./friends { Friend }
 import ./grid { Direction, Spot }
-import ./stretches { Stretch, Topic }
+import ./templates { Template, Topic }
 import ./tips
-import ./town { District, Thrower, Town, find_mark }
+import ./town { Stretch, Thrower, Town, find_mark }
 
 pub fn lay_out(seed: Int) -> Town {
   var rng = random.new(seed)
   loop {
-    street = choose_stretches(edit rng) else continue
+    street = choose_templates(edit rng) else continue
     town = populate(street, edit rng)
     if calls_for_turning(town) and is_right_length(town) and not has_crowded_square(town) {
       return town
@@ -24,49 +24,49 @@ fn pick<T: Copy>(items: [T], edit rng: Rng) -> T {
   rng.choice(items) else panic("there's a choice")
 }
 
-// Returns stretches from west to east, or none if those drawn don't have eight friends and shelter.
-fn choose_stretches(edit rng: Rng) -> List<Stretch>? {
-  end = pick(stretches.ends, edit rng)
-  var middle = List<Stretch>(), to_place = Friend.all.size - end.friend_count()
-  for stretch in rng.sample(stretches.gatherings, Friend.all.size) {
-    if stretch.friend_count() > to_place { continue }
-    to_place -= stretch.friend_count()
-    middle.push(stretch)
+// Returns templates from west to east, or none if those drawn don't have eight friends and shelter.
+fn choose_templates(edit rng: Rng) -> List<Template>? {
+  end = pick(templates.ends, edit rng)
+  var middle = List<Template>(), to_place = Friend.all.size - end.friend_count()
+  for template in rng.sample(templates.gatherings, Friend.all.size) {
+    if template.friend_count() > to_place { continue }
+    to_place -= template.friend_count()
+    middle.push(template)
   }
 
-  if to_place > 0 or not middle.any(stretch => stretch.topic is :shelter) { return none }
+  if to_place > 0 or not middle.any(template => template.topic is :shelter) { return none }
   rng.shuffle(edit middle)
 
   // Water never comes first, and the jet comes late, so that there's some color for it to run.
   splash_count = Size(rng.between(1, 2))
-  for splash in rng.sample(stretches.splashes, splash_count) {
+  for splash in rng.sample(templates.splashes, splash_count) {
     middle.insert(rng.between(1, middle.size), splash)
   }
 
-  jet = pick(stretches.jets, edit rng)
+  jet = pick(templates.jets, edit rng)
   middle.insert(rng.between(middle.size / 2, middle.size), jet)
-  for edit stretch in middle {
-    if rng.chance(0.5) { stretch.swap_east_and_west() }
+  for edit template in middle {
+    if rng.chance(0.5) { template.swap_east_and_west() }
   }
 
-  var street: List<Stretch> = [pick(stretches.starts, edit rng)] + middle + [end]
-  for edit stretch in street {
-    if rng.chance(0.5) { stretch.swap_north_and_south() }
+  var street: List<Template> = [pick(templates.starts, edit rng)] + middle + [end]
+  for edit template in street {
+    if rng.chance(0.5) { template.swap_north_and_south() }
   }
 
   street
 }
 
-fn populate(street: [Stretch], edit rng: Rng) -> Town {
+fn populate(street: [Template], edit rng: Rng) -> Town {
   var friends = rng.sample(Friend.all, Friend.all.size)
   var rows = List.filled(street[0].plan.size, Text()), throwers = List<Thrower>()
-  var districts = List<District>()
-  for stretch in street {
+  var stretches = List<Stretch>()
+  for template in street {
     from_x = rows[0].size
-    people = people_in(stretch, from_x, edit friends, edit rng)
-    districts.push(District(from_x, stretch.title, tips.tip(stretch.topic, people)))
+    people = people_in(template, from_x, edit friends, edit rng)
+    stretches.push(Stretch(from_x, template.title, tips.tip(template.topic, people)))
     throwers.append(people)
-    for y, row in stretch.plan { rows[y].add(row) }
+    for y, row in template.plan { rows[y].add(row) }
   }
 
   // Clouds land in this order: friends alphabetically, and then water.
@@ -75,25 +75,25 @@ fn populate(street: [Stretch], edit rng: Rng) -> Town {
   rows.insert(0, houses)
   rows.push(houses)
   plan = rows.map(row => row[..])
-  Town.new(plan, find_mark(plan, '@'), throwers, districts)
+  Town.new(plan, find_mark(plan, '@'), throwers, stretches)
 }
 
 // Returns a stretch's people from west to east, and removes those of them who are in `friends`.
 fn people_in(
-  stretch: Stretch,
+  template: Template,
   from_x: Int,
   edit friends: List<Friend>,
   edit rng: Rng,
 ) -> List<Thrower> {
   var people = List<Thrower>()
-  for x in 0..stretch.width() {
-    for y, row in stretch.plan {
+  for x in 0..template.width() {
+    for y, row in template.plan {
       spot = Spot { x: from_x + x, y: y + 1 }
-      if stretches.friend_heading(row[x]) is some(heading) {
-        friend = friends.pop() else panic("the stretches have eight friends")
-        people.push(friend_at(spot, heading, friend, stretch.topic, edit rng))
-      } else if stretches.child_heading(row[x]) is some(heading) {
-        people.push(child_at(spot, heading, stretch.topic, edit rng))
+      if templates.friend_heading(row[x]) is some(heading) {
+        friend = friends.pop() else panic("the templates have eight friends")
+        people.push(friend_at(spot, heading, friend, template.topic, edit rng))
+      } else if templates.child_heading(row[x]) is some(heading) {
+        people.push(child_at(spot, heading, template.topic, edit rng))
       }
     }
   }

@@ -15,10 +15,10 @@ import ./walk { Walk }
 
 // The remarks go on the end of the town's sign.
 pub fn show(outing: Outing, remarks: [Run]) {
-  district = outing.walk.town.district_at(outing.walk.spot)
+  stretch = outing.walk.town.stretch_at(outing.walk.spot)
   ui.row(padding: (1, 0), () => {
     ui.styled_text(
-      [colored("{district.title}  ", marigold), colored(district.tip, white)],
+      [colored("{stretch.title}  ", marigold), colored(stretch.tip, white)],
       wraps: false,
     )
     ui.spacer()

@@ -1,6 +1,6 @@
 // Words the tip for a stretch, from the people who stand in it.
 import ./body { Throw }
-import ./stretches { Topic }
+import ./templates { Topic }
 import ./town { Thrower }
 
 table verb(throw: Throw) -> Str {

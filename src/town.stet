@@ -27,18 +27,16 @@ pub data Thrower {
 }
 
 // A named stretch of the walk, which begins at the column `from_x`.
-pub data District { from_x: Int, title: Text, tip: Text }
+pub data Stretch { from_x: Int, title: Text, tip: Text }
 
-pub fn District.new(from_x: Int, title: Str, tip: Str) -> District {
-  District { from_x, title, tip }
-}
+pub fn Stretch.new(from_x: Int, title: Str, tip: Str) -> Stretch { Stretch { from_x, title, tip } }
 
-// The districts go from west to east.
+// The stretches go from west to east.
 pub data Town {
   rows: List<List<Tile>>,
   throwers: List<Thrower>,
   start: Spot,
-  districts: List<District>,
+  stretches: List<Stretch>,
 }
 
 table tile_for(mark: u8) -> Tile {
@@ -61,13 +59,13 @@ pub fn Town.new(
   plan: [Str],
   start: Spot,
   take throwers: List<Thrower>,
-  take districts: List<District> = [],
+  take stretches: List<Stretch> = [],
 ) -> Town {
-  Town { rows: plan.map(row => row.bytes.map(mark => tile_for(mark))), throwers, start, districts }
+  Town { rows: plan.map(row => row.bytes.map(mark => tile_for(mark))), throwers, start, stretches }
 }
 
-pub fn Town.district_at(self, spot: Spot) -> read District {
-  @districts.last_where(district => district.from_x <= spot.x) else panic("the town begins at 0")
+pub fn Town.stretch_at(self, spot: Spot) -> read Stretch {
+  @stretches.last_where(stretch => stretch.from_x <= spot.x) else panic("the town begins at 0")
 }
 
 // Beyond the plan, it's all houses.

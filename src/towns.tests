@@ -1,4 +1,4 @@
-// These try every town, and go by the town as it's played, and not by the stretches that made it.
+// These try every town, and go by the town as it's played, and not by the templates that made it.
 import codec
 import sha256
 import ./body { Approach, Pose }
@@ -9,7 +9,8 @@ import ./test_helpers/dry_ways { can_avoid, can_pass_dry }
 import ./town { Load, Thrower }
 import ./walk { Walk }
 
-fn each_new_town() -> Town { numbered(each(2..=40)) }
+// layout.stet lays out all but the hometown.
+fn each_laid_out_town() -> Town { numbered(each(2..=40)) }
 
 // Returns how this thrower's clouds meet you, on each square where they can.
 fn approaches(town: Town, thrower: Thrower) -> List<Approach> {
@@ -70,7 +71,7 @@ test "every town and par is the same on every run" {
 test "no two towns share their streets, or their order of friends from west to east" {
   towns = List.filled_by(40, index => numbered(index + 1))
   expect Set.of(towns.map(town => town.rows)).size == 40
-  expect Set.of(towns.map(town => town.districts.map(district => district.title))).size == 40
+  expect Set.of(towns.map(town => town.stretches.map(stretch => stretch.title))).size == 40
 
   // In town 1, Esha and Farid are level, so neither order of them may come again.
   var orders = towns.map(town => friends_from_west(town).map(each => each.load))
@@ -80,8 +81,8 @@ test "no two towns share their streets, or their order of friends from west to e
   expect towns[1..].all(town => Set.of(friends_from_west(town).map(each => each.spot.x)).size == 8)
 }
 
-test "a new town has each friend once, in the order that clouds land, and four throw the same way" {
-  town = each_new_town()
+test "a laid-out town has each friend once, in landing order, and four throw the same way" {
+  town = each_laid_out_town()
   friends = town.throwers[..8]
   expect friends.map(each => each.load)
     == Friend.all.sorted_by(friend => friend.title).map(friend => Load.powder(friend))
@@ -89,15 +90,15 @@ test "a new town has each friend once, in the order that clouds land, and four t
   expect friends.any(one => friends.count(other => other.heading == one.heading) >= 4)
 }
 
-test "a new town has shelter, and two children with water, one of whom can't be avoided" {
-  town = each_new_town()
+test "a laid-out town has shelter, and two children with water, one of whom can't be avoided" {
+  town = each_laid_out_town()
   children = town.throwers.filter(each => each.load is :water)
   expect children.size >= 2 and children.any(child => not can_avoid(town, child, may_duck: true))
   expect town.throwers.any(thrower => has_shelter_from(town, thrower))
 }
 
-test "a new town's door is 60 to 110 steps from the start" {
-  expect 60 <= fewest_steps(each_new_town()) <= 110
+test "a laid-out town's door is 60 to 110 steps from the start" {
+  expect 60 <= fewest_steps(each_laid_out_town()) <= 110
 }
 
 // A patch's label has room to mark just one cloud.
@@ -129,7 +130,7 @@ test "par is at most one and a half times the fewest steps to the door" {
   expect 2 * par(number) <= 3 * fewest_steps(numbered(number))
 }
 
-// Reads a tip as a player would, and checks it against the people who stand in its district.
+// Reads a tip as a player would, and checks it against the people who stand in its stretch.
 fn is_true(tip: Str, town: Town, people: [Thrower], from_x: Int) -> Bool {
   match tip.replace(",", "").replace(".", "").words().list() {
     ["Head", "east", ..] => town.throwers.all(each => each.spot.x > town.start.x)
@@ -165,16 +166,16 @@ fn only_child(people: [Thrower]) -> Thrower {
   people[0]
 }
 
-test "every tip in a new town is true where it's shown" {
-  town = each_new_town()
-  for district in town.districts {
-    people = town.throwers.filter(each => town.district_at(each.spot) == district)
-    expect is_true(district.tip, town, people, district.from_x)
+test "every tip in a laid-out town is true where it's shown" {
+  town = each_laid_out_town()
+  for stretch in town.stretches {
+    people = town.throwers.filter(each => town.stretch_at(each.spot) == stretch)
+    expect is_true(stretch.tip, town, people, stretch.from_x)
   }
 }
 
 test "every tip fits beside its title and a beat of five digits" {
-  for district in numbered(each(1..=40)).districts {
-    expect " {district.title}  {district.tip} beat 99999 ".size <= 80
+  for stretch in numbered(each(1..=40)).stretches {
+    expect " {stretch.title}  {stretch.tip} beat 99999 ".size <= 80
   }
 }

@@ -1,11 +1,11 @@
-// The stretches of street that towns 2 to 40 are put together from. Any change here can change all
+// The templates that the stretches of towns 2 to 40 are made from. Any change here can change all
 // of those towns.
 import ./grid { Direction }
 
 // What a stretch's tip tells of.
 pub type Topic =
   | way          // where to go
-  | door         // that nobody else throws
+  | door         // that nobody stands between here and the door, though a cloud may drift in
   | last_friend  // who's left before the door
   | throw        // how and how often a friend throws
   | shelter      // that a cart hides you from a friend
@@ -19,10 +19,10 @@ pub type Topic =
 // A plan leaves out the houses along the town's top and bottom, and its middle row joins the next
 // stretch. # is a house, T a tree, = a cart, @ the start and + the door. A friend is ^, >, v or <,
 // and a child with water is n, e, s or w, by the way that they throw.
-pub data Stretch { title: Text, topic: Topic, plan: List<Text> }
+pub data Template { title: Text, topic: Topic, plan: List<Text> }
 
-fn Stretch.new(title: Str, topic: Topic, take plan: List<Text>) -> Stretch {
-  Stretch { title, topic, plan }
+fn Template.new(title: Str, topic: Topic, take plan: List<Text>) -> Template {
+  Template { title, topic, plan }
 }
 
 // These are in the order of the directions.
@@ -33,9 +33,9 @@ pub fn friend_heading(mark: u8) -> Direction? { Direction.all[try friend_marks.f
 
 pub fn child_heading(mark: u8) -> Direction? { Direction.all[try child_marks.find(mark)] }
 
-pub fn Stretch.width(self) -> Size { @plan[0].size }
+pub fn Template.width(self) -> Size { @plan[0].size }
 
-pub fn Stretch.friend_count(self) -> Int {
+pub fn Template.friend_count(self) -> Int {
   @plan.sum(row => row.bytes.count(mark => friend_marks.has(mark)))
 }
 
@@ -44,16 +44,16 @@ fn swapped(row: [u8], from: Str, to: Str) -> Text {
   row.map(mark => if from.find(mark) is some(at) { to[at] } else { mark }).utf8_lossy()
 }
 
-pub fn Stretch.swap_north_and_south(edit self) {
+pub fn Template.swap_north_and_south(edit self) {
   @plan = @plan.reversed().map(row => swapped(row, "^vns", "v^sn"))
 }
 
-pub fn Stretch.swap_east_and_west(edit self) {
+pub fn Template.swap_east_and_west(edit self) {
   @plan = @plan.map(row => swapped(row.bytes.reversed(), "><ew", "<>we"))
 }
 
-pub const starts: List<Stretch> = [
-  Stretch("Your lane", :way, [
+pub const starts: List<Template> = [
+  Template("Your lane", :way, [
     "#####",
     "##..T",
     "#....",
@@ -64,7 +64,7 @@ pub const starts: List<Stretch> = [
     "#####",
     "#####",
   ]),
-  Stretch("Your doorstep", :way, [
+  Template("Your doorstep", :way, [
     "#T...#",
     "#.@..#",
     "#....#",
@@ -75,7 +75,7 @@ pub const starts: List<Stretch> = [
     "######",
     "######",
   ]),
-  Stretch("Your yard", :way, [
+  Template("Your yard", :way, [
     "#######",
     "#######",
     "#######",
@@ -88,8 +88,8 @@ pub const starts: List<Stretch> = [
   ]),
 ]
 
-pub const ends: List<Stretch> = [
-  Stretch("Grandmother's gate", :door, [
+pub const ends: List<Template> = [
+  Template("Grandmother's gate", :door, [
     "#######",
     "#######",
     "#T.T###",
@@ -100,7 +100,7 @@ pub const ends: List<Stretch> = [
     "#######",
     "#######",
   ]),
-  Stretch("Grandmother's garden", :last_friend, [
+  Template("Grandmother's garden", :last_friend, [
     "#T..v..T###",
     "#.......+##",
     "#.......###",
@@ -111,7 +111,7 @@ pub const ends: List<Stretch> = [
     "#T.....T###",
     "###T.T#####",
   ]),
-  Stretch("Grandmother's porch", :last_friend, [
+  Template("Grandmother's porch", :last_friend, [
     "############",
     "############",
     "############",
@@ -125,8 +125,8 @@ pub const ends: List<Stretch> = [
 ]
 
 // Each of these has one or two friends.
-pub const gatherings: List<Stretch> = [
-  Stretch("The spice market", :shelter, [
+pub const gatherings: List<Template> = [
+  Template("The spice market", :shelter, [
     "##..v..#",
     "#......#",
     "#......#",
@@ -137,7 +137,7 @@ pub const gatherings: List<Stretch> = [
     "#......#",
     "########",
   ]),
-  Stretch("Kite Alley", :shelter, [
+  Template("Kite Alley", :shelter, [
     "##########",
     "##########",
     "##########",
@@ -148,7 +148,7 @@ pub const gatherings: List<Stretch> = [
     "##########",
     "##########",
   ]),
-  Stretch("Potters' Row", :shelter, [
+  Template("Potters' Row", :shelter, [
     "########",
     "########",
     "########",
@@ -159,7 +159,7 @@ pub const gatherings: List<Stretch> = [
     "#......#",
     "###^####",
   ]),
-  Stretch("The flower stalls", :shelter, [
+  Template("The flower stalls", :shelter, [
     "###...###",
     "##.....##",
     "#..=.=..#",
@@ -170,7 +170,7 @@ pub const gatherings: List<Stretch> = [
     "##.....##",
     "###...###",
   ]),
-  Stretch("The temple steps", :throw, [
+  Template("The temple steps", :throw, [
     "###...##",
     "#......#",
     "#......#",
@@ -181,7 +181,7 @@ pub const gatherings: List<Stretch> = [
     "#####^##",
     "########",
   ]),
-  Stretch("The mango grove", :throw, [
+  Template("The mango grove", :throw, [
     "#T.....T",
     "T..v....",
     "........",
@@ -192,7 +192,7 @@ pub const gatherings: List<Stretch> = [
     "T.T.....",
     "#T...T.T",
   ]),
-  Stretch("Tailors' Bend", :throw, [
+  Template("Tailors' Bend", :throw, [
     "########",
     "########",
     "####v###",
@@ -203,7 +203,7 @@ pub const gatherings: List<Stretch> = [
     "#...=...",
     "########",
   ]),
-  Stretch("The banyan tree", :throw, [
+  Template("The banyan tree", :throw, [
     "#########",
     "##.....##",
     "#......<#",
@@ -214,7 +214,7 @@ pub const gatherings: List<Stretch> = [
     "##..=..##",
     "#########",
   ]),
-  Stretch("The balconies", :same_way, [
+  Template("The balconies", :same_way, [
     "##v######v###",
     "#...####...##",
     "#...........#",
@@ -225,7 +225,7 @@ pub const gatherings: List<Stretch> = [
     "#############",
     "#############",
   ]),
-  Stretch("Bangle Street", :same_way, [
+  Template("Bangle Street", :same_way, [
     "################",
     "################",
     "#......#########",
@@ -236,7 +236,7 @@ pub const gatherings: List<Stretch> = [
     "#########......#",
     "################",
   ]),
-  Stretch("The ghats", :same_way, [
+  Template("The ghats", :same_way, [
     "######...v..##",
     "######......##",
     "##.v.#.......#",
@@ -247,7 +247,7 @@ pub const gatherings: List<Stretch> = [
     "#......#######",
     "##...#########",
   ]),
-  Stretch("The clock tower", :opposite, [
+  Template("The clock tower", :opposite, [
     "###v..#######",
     "##.........##",
     "#...........#",
@@ -258,7 +258,7 @@ pub const gatherings: List<Stretch> = [
     "##.........##",
     "#######..^###",
   ]),
-  Stretch("The rickshaw stand", :opposite, [
+  Template("The rickshaw stand", :opposite, [
     "##############",
     "##############",
     "#..==....==..#",
@@ -269,7 +269,7 @@ pub const gatherings: List<Stretch> = [
     "##############",
     "##############",
   ]),
-  Stretch("The maidan", :opposite, [
+  Template("The maidan", :opposite, [
     "T...v....T",
     "..........",
     "..........",
@@ -280,7 +280,7 @@ pub const gatherings: List<Stretch> = [
     "..........",
     "T.....^..T",
   ]),
-  Stretch("Drummers' Corner", :headings, [
+  Template("Drummers' Corner", :headings, [
     "#######..v.#",
     "#######....#",
     "#######....#",
@@ -291,7 +291,7 @@ pub const gatherings: List<Stretch> = [
     "#######T...#",
     "############",
   ]),
-  Stretch("The tea stalls", :headings, [
+  Template("The tea stalls", :headings, [
     "#...........##",
     "#..=.......<##",
     "#......=....##",
@@ -305,8 +305,8 @@ pub const gatherings: List<Stretch> = [
 ]
 
 // Each of these has a child whose water crosses the only way through.
-pub const jets: List<Stretch> = [
-  Stretch("The city gate", :jet, [
+pub const jets: List<Template> = [
+  Template("The city gate", :jet, [
     "#####",
     "##s##",
     "##.##",
@@ -317,7 +317,7 @@ pub const jets: List<Stretch> = [
     "#####",
     "#####",
   ]),
-  Stretch("The footbridge", :jet, [
+  Template("The footbridge", :jet, [
     "######",
     "######",
     "######",
@@ -328,7 +328,7 @@ pub const jets: List<Stretch> = [
     "###n##",
     "######",
   ]),
-  Stretch("The narrow stair", :jet, [
+  Template("The narrow stair", :jet, [
     "###s###",
     "###.###",
     "#.....#",
@@ -342,8 +342,8 @@ pub const jets: List<Stretch> = [
 ]
 
 // Each of these has a child whose water can be avoided.
-pub const splashes: List<Stretch> = [
-  Stretch("The washing lines", :overhead, [
+pub const splashes: List<Template> = [
+  Template("The washing lines", :overhead, [
     "#####",
     "#####",
     "#T.T#",
@@ -354,7 +354,7 @@ pub const splashes: List<Stretch> = [
     "#.n.#",
     "#####",
   ]),
-  Stretch("The hand pump", :bursts, [
+  Template("The hand pump", :bursts, [
     "######",
     "#..s.#",
     "#....#",
@@ -365,7 +365,7 @@ pub const splashes: List<Stretch> = [
     "######",
     "######",
   ]),
-  Stretch("The water tank", :bursts, [
+  Template("The water tank", :bursts, [
     "########",
     "########",
     "#.....w#",
