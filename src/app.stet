@@ -1,6 +1,6 @@
 // The state of the interface, and what the player can do to it.
 import ./bests { Bests, Score }
-import ./bests_file
+import ./bests_file { Attempt }
 import ./outing { Outing }
 import ./towns { TownNumber }
 import ./walk { Move }
@@ -10,6 +10,10 @@ pub type Activity = playing | choosing(picked: TownNumber) | watching(Outing)
 
 // How the latest use of the file of bests went, which is the load at the start or else a save.
 pub type FileState = fine | load_failed | save_failed
+
+fn state_after(attempt: Attempt) -> FileState {
+  if attempt.is_saved { :fine } else { :save_failed }
+}
 
 pub data App {
   own: Outing,
@@ -66,25 +70,20 @@ fn App.record(edit self, town: TownNumber, score: Score, file: Path?) {
   // Nothing is listed as a best when the file was seen to have a better one.
   claim every bests_file.save returned attempt { @bests.is_no_worse_than(attempt.found) }
 
-  var to_save = copy @bests
-  _ = to_save.record(town, score)
-  found = @save(to_save, file)
+  known = copy @bests
+  _ = @bests.record(town, score)
+  attempt = bests_file.save(file, @bests)
+  @file_state = state_after(attempt)
 
   // To be new, the score also has to beat what other games have saved.
-  @bests = @bests.merged_with(found)
-  @is_new_best = @bests.record(town, score)
+  to_beat = known.merged_with(attempt.found)
+  @is_new_best = to_beat.would_record(town, score)
+  @bests = to_beat.merged_with(@bests)
 }
 
 pub fn App.retry_failed_save(edit self, file: Path?) {
   claim bests_file.save.calls.size == if old @file_state is :save_failed { 1 } else { 0 }
   claim before bests_file.save(_, bests) { bests.is_no_worse_than(old @bests) }
 
-  if @file_state is :save_failed { _ = @save(@bests, file) }
-}
-
-// Returns the bests that were found in the file.
-fn App.save(edit self, bests: Bests, file: Path?) -> Bests {
-  attempt = bests_file.save(file, bests)
-  @file_state = if attempt.is_saved { :fine } else { :save_failed }
-  attempt.found
+  if @file_state is :save_failed { @file_state = state_after(bests_file.save(file, @bests)) }
 }

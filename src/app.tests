@@ -29,7 +29,7 @@ test "the game's bests and the file's both count, whichever step of the save fai
   var app = App.new(1, known)
   io.save("bests", json.encode(saved))
 
-  // If the last step fails, the file already has my score, which mustn't count against me.
+  // These include the last step, by which time the file already has my score.
   step = each(0..20)
   Fs.failing_changes = [step]
   app.arrive_against([known, saved])

@@ -32,17 +32,21 @@ pub spec fn Bests.is_no_worse_than(self, others: Bests) -> Bool {
   }
 }
 
+// The score is the town's first, or is strictly better than its best.
 pub spec fn Bests.is_beaten_by(self, town: TownNumber, score: Score) -> Bool {
   if @of_town(town) is some(best) { score.is_better_than(best) }
 }
 
+pub fn Bests.would_record(self, town: TownNumber, score: Score) -> Bool {
+  claim result == @is_beaten_by(town, score)
+
+  best = @of_town(town) else return true
+  score.is_better_than(best)
+}
+
 // Returns whether the score is the town's new best.
 pub fn Bests.record(edit self, town: TownNumber, score: Score) -> Bool {
-  claim result == match (old self).of_town(town) {
-    some(best) => score.is_better_than(best)
-    none => true
-  }
-
+  claim result == (old self).is_beaten_by(town, score)
   claim every any_town: TownNumber {
     @of_town(any_town)
       == if result and any_town == town { some(score) } else { (old self).of_town(any_town) }
@@ -50,7 +54,7 @@ pub fn Bests.record(edit self, town: TownNumber, score: Score) -> Bool {
 
   claim @is_no_worse_than(old self)
 
-  if @of_town(town) is some(best) and not score.is_better_than(best) { return false }
+  if not @would_record(town, score) { return false }
   @by_town[town] = score
   true
 }

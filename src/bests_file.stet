@@ -22,16 +22,18 @@ pub fn load(file: Path?) -> Bests? {
   parse(contents) catch _ { return none }
 }
 
-fn merged_contents(held: Bests, bests: Bests) -> Text {
+fn merged_contents(found: Bests, bests: Bests) -> Text {
   claim json.try_decode<Bests>(result) is some(saved)
-    and saved.is_no_worse_than(held)
+    and saved.is_no_worse_than(found)
     and saved.is_no_worse_than(bests)
 
-  json.encode(held.merged_with(bests))
+  json.encode(found.merged_with(bests))
 }
 
 pub data Attempt {
   // The bests that could be read from the file before it was written, whether or not that worked.
+  // A save that fails at its last step has already written my score. So reading the file afterward
+  // wouldn't do, since my own score would then count against me.
   found: Bests,
   is_saved: Bool,
 }

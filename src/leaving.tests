@@ -7,7 +7,7 @@ import server/scenarios {
 import ./main
 import ./test_helpers/key_codes { keys_for }
 import ./test_helpers/processes {
-  arrive, hold_file, list_in, press, screen_of, start_game, walk_to_doorstep,
+  arrive, keep_file_busy, list_in, press, screen_of, start_game, walk_to_doorstep,
 }
 import ./test_helpers/routes { careless_route, par_route_of, town_2_route, winning_route }
 import ./test_helpers/sample_bests { file_of }
@@ -55,7 +55,8 @@ test "each way of leaving saves a star that arriving couldn't" with scenarios {
   })
 }
 
-type Obstacle = missing_folder | damaged | read_only | full_disk | held
+// A file is busy while another game is saving to it.
+type Obstacle = missing_folder | damaged | read_only | full_disk | busy
 
 const earlier_bests = file_of([(3, 5, 200)])
 
@@ -66,7 +67,7 @@ fn Obstacle.set_up(self) {
     :damaged => write_file(file, "not a list of bests\n")
     :read_only => main_host().run_function(() => file_details.chmod(file, 0o400))
     :full_disk => set_disk_fault(:full)
-    :held => hold_file(file)
+    :busy => keep_file_busy(file)
   }
 }
 
@@ -75,7 +76,7 @@ fn Obstacle.clear(self) {
     :missing_folder | :damaged => write_file(file, earlier_bests)
     :read_only => main_host().run_function(() => file_details.chmod(file, 0o600))
     :full_disk => set_disk_fault(:ok)
-    :held => wait(8s)
+    :busy => wait(8s)
   }
 }
 
@@ -135,7 +136,7 @@ test "a signal doesn't lose a best that's waiting for its turn, on arriving or o
   scenarios.run(main.main, autostart: false, () => {
     game = start_game("--bests {file}")
     walk_to_doorstep(game, winning_route)
-    Obstacle.held.set_up()
+    Obstacle.busy.set_up()
 
     // The signal comes just before the file is free.
     wait(7500ms - delay)

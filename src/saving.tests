@@ -3,7 +3,7 @@ import server/scenarios { read_file, set_disk_fault, wait, write_file }
 import ./main
 import ./test_helpers/key_codes { keys_for }
 import ./test_helpers/processes {
-  arrive, hold_file, list_in, press, screen_of, start_game, walk_to_doorstep,
+  arrive, keep_file_busy, list_in, press, screen_of, start_game, walk_to_doorstep,
 }
 import ./test_helpers/routes { careless_route, par_route_of, town_2_route, winning_route }
 import ./test_helpers/sample_bests { file_of }
@@ -105,12 +105,12 @@ test "a worse walk isn't cheered when the file can be read but not written" with
   })
 }
 
-test "a worse walk isn't cheered while another game holds the file" with scenarios {
+test "a worse walk isn't cheered while another game is saving" with scenarios {
   scenarios.run(main.main, autostart: false, () => {
     game = start_game()
     walk_to_doorstep(game, careless_route)
     _ = arrive(start_game(), winning_route)
-    hold_file("bests")
+    keep_file_busy("bests")
 
     game.type_text(keys_for(">"))
     wait(2100ms)
@@ -125,7 +125,7 @@ test "a best that's saved while I wait for my turn counts, even if my save fails
   scenarios.run(main.main, autostart: false, () => {
     game = start_game()
     walk_to_doorstep(game, careless_route)
-    hold_file("bests")
+    keep_file_busy("bests")
     wait(7s)
     set_disk_fault(:full)
     list = press(game, ">t", "Choose a town")

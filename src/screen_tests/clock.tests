@@ -98,7 +98,7 @@ test "the watched walk moves every 0.6 s, and its pause isn't the player's" {
 
   _ = game.press(each("p", "\t"))
   game.idle(1m)
-  expect game.app.activity is :watching(held) and held.walk.beat == 2
+  expect game.app.activity is :watching(stopped) and stopped.walk.beat == 2
   street = game.press("w\t")
   expect street.contains("beat 0") and not street.contains("Paused")
 }

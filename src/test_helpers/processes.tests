@@ -32,8 +32,8 @@ pub fn walk_to_doorstep(game: HostProcess, route: Str) {
   _ = press(game, "\rp" + moves, "beat {moves.size}")
 }
 
-// Has another game hold the file for about 8 s from now, by saving 3 in 104 for town 2 very slowly.
-pub fn hold_file(file: Str) {
+// Has another game spend about 8 s from now on saving 3 in 104 for town 2.
+pub fn keep_file_busy(file: Str) {
   holder = start_game("--bests {file} --town 2")
   walk_to_doorstep(holder, town_2_route)
   set_disk_fault(:slow(8s))
