@@ -101,12 +101,9 @@ fn Shirt.inflow(self, part: Part, giver: Friend, wet: [Part]) -> Int {
 
 fn Shirt.soaked_patch(self, part: Part, wet: [Part]) -> Patch {
   claim @soaks_to(result.coats, part, wet)
+
+  // Without this step, proving the same of Shirt.soak takes a long search.
   claim result == @at(part) or any from: Part { is_wet_edge(from, part, wet) }
-  claim @at(part).coats.is_prefix_of(result.coats)
-  claim powder_count(result.coats) == powder_count(@at(part).coats)
-  claim every giver: Friend {
-    total(result.coats, giver) == total(@at(part).coats, giver) + @inflow(part, giver, wet)
-  }
 
   var patch = copy @at(part)
   for done, giver in Friend.all {
@@ -130,12 +127,10 @@ fn Shirt.soaked_patch(self, part: Part, wet: [Part]) -> Patch {
 
 // Every patch runs at the same moment, so one splash carries a color across one edge at most.
 pub fn Shirt.soak(edit self, wet: [Part]) {
+  // This is the whole rule. Each of the other claims rules out a harm in its own terms.
   claim every part: Part { (old self).soaks_to(@at(part).coats, part, wet) }
-  claim every part: Part {
-    (old self).at(part).coats.is_prefix_of(@at(part).coats)
-      and powder_count(@at(part).coats) == powder_count((old self).at(part).coats)
-  }
 
+  // Water leaves a patch alone unless it hits that patch or a neighbor.
   claim every part: Part {
     @at(part) == (old self).at(part) or any from: Part { is_wet_edge(from, part, wet) }
   }

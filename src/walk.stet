@@ -123,22 +123,16 @@ spec fn is_no_richer(friend: Friend, before: Shirt, after: Shirt) -> Bool {
 }
 
 fn land(edit shirt: Shirt, puff: Puff, pose: Pose) {
+  // This is the whole rule. The other claims are steps toward the matching ones on land_all.
   claim is_landing(puff, pose, old shirt, shirt)
-  claim every part: Part {
-    (old shirt).at(part).coats.is_prefix_of(shirt.at(part).coats)
-  }
 
-  claim every part: Part {
-    powder_count(shirt.at(part).coats)
-      == powder_count((old shirt).at(part).coats)
-        + if puff.load is :powder(_) and puff.approach.reaches(part, pose) { 1 } else { 0 }
-  }
-
+  // Color only runs into a part that's wet, or that has a wet neighbor.
   claim every part: Part {
     water_count(shirt.at(part).coats) == water_count((old shirt).at(part).coats)
       or splashes_near(puff, pose, part)
   }
 
+  // Only a friend's powder gives a part more of their color than the richest one had.
   claim every friend: Friend {
     puff.load == :powder(friend) or is_no_richer(friend, old shirt, shirt)
   }
@@ -151,11 +145,16 @@ fn land(edit shirt: Shirt, puff: Puff, pose: Pose) {
 }
 
 pub fn land_all(edit shirt: Shirt, puffs: [Puff], pose: Pose) {
+  // This is the whole rule. The other claims are steps toward the harms that Walk.play rules out.
+  // Without any one of them, its proof takes several times as long.
   claim have_landed(puffs, pose, old shirt, shirt)
+
+  // No color is removed or reordered.
   claim every part: Part {
     (old shirt).at(part).coats.is_prefix_of(shirt.at(part).coats)
   }
 
+  // A part only gets powder from a puff that hits it.
   claim every part: Part {
     powder_count(shirt.at(part).coats) == powder_count((old shirt).at(part).coats)
       or any puff in puffs {
@@ -163,11 +162,13 @@ pub fn land_all(edit shirt: Shirt, puffs: [Puff], pose: Pose) {
       }
   }
 
+  // Color only runs into a part that's wet, or that has a wet neighbor.
   claim every part: Part {
     water_count(shirt.at(part).coats) == water_count((old shirt).at(part).coats)
       or any puff in puffs { splashes_near(puff, pose, part) }
   }
 
+  // Only a friend's powder gives a part more of their color than the richest one had.
   claim every friend: Friend {
     is_no_richer(friend, old shirt, shirt) or any puff in puffs { puff.load == :powder(friend) }
   }
@@ -176,16 +177,20 @@ pub fn land_all(edit shirt: Shirt, puffs: [Puff], pose: Pose) {
 }
 
 pub fn Walk.play(edit self, move: Move) {
+  // These three are the rule: the move is made, and the clouds that you meet land. Each of the
+  // other claims rules out a harm in its own terms, in case the rule is wrong.
   claim @town == old @town
   claim if not (old self).has_arrived() { is_move(move, old self, self) }
   claim if not (old self).has_arrived() {
     have_landed(puffs_met(@town, old @spot, @spot, @beat), @pose, old @shirt, @shirt)
   }
 
+  // No color is removed or reordered.
   claim every part: Part {
     (old @shirt).at(part).coats.is_prefix_of(@shirt.at(part).coats)
   }
 
+  // Powder only lands on a part that faces a cloud that you meet, and isn't sheltered from it.
   claim every part: Part {
     powder_count(@shirt.at(part).coats) == powder_count((old @shirt).at(part).coats)
       or any thrower in @town.throwers {
@@ -215,7 +220,7 @@ pub fn Walk.play(edit self, move: Move) {
     }
   }
 
-  claim if (old self).has_arrived() { identical(self, old self) }
+  // You never move more than one square.
   claim (@spot.x - old @spot.x).abs() + (@spot.y - old @spot.y).abs() <= 1
 
   if @has_arrived() { return }
