@@ -63,3 +63,16 @@ test "the welcome screen teaches u, and the key line names it where it works" {
     expect key_line_in(game.press(keys)) == named
   }
 }
+
+test "the first keys in README.md show what it says they do" {
+  var game = Game.at_welcome()
+  for (keys, shown) in [
+    ("\rp", "@→"),
+    (">>>>", "Holi hai! Asha's pink on your whole left side."),
+    ("", "Asha  ✓ 3 patches"),
+    ("x", "In 6 beats: Asha's pink on your whole back."),
+    ("\t>", "Your left sleeve: pink 6"),
+  ] {
+    expect game.press(keys).contains(shown)
+  }
+}
