@@ -30,6 +30,7 @@ These are the ones that neither SPEC.md nor README.md gives.
 - Time stops on the welcome screen, on a flat shirt, on the list of towns and while the terminal is
   too small.
 - Starting over or choosing a town leaves a paused game paused.
+- There's no noticeable wait for u, even after 10,000 beats.
 - There's no redo, and no way back into the walk before starting over or choosing a town.
 - u leaves the picked patch picked. It does nothing on the welcome screen, on the list or while
   watching. The key line names it even on beat 0, and leaves it out after arriving.
